@@ -1,0 +1,23 @@
+// Builds clauses for the other tests.
+import bitset { BitSet }
+import ./rights { Clause, Contract, Day, Id, Kind, Period }
+
+pub fn clause(
+  kind: Kind,
+  name: Str,
+  first: Day,
+  last: Day,
+  countries: [Id] = [0],
+  languages: [Id] = [0],
+  media: [Id] = [0],
+  buyer: Str = "",
+) -> Clause {
+  Clause {
+    contract: Contract { kind, name, buyer },
+    line: 2,
+    countries: BitSet.of(countries),
+    languages: BitSet.of(languages),
+    media: BitSet.of(media),
+    period: Period { first, last },
+  }
+}
