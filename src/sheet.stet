@@ -1,0 +1,47 @@
+// Reads the rows of a CSV file, and says where its mistakes are.
+
+import csv
+import unicode
+import ./names { Mistake }
+
+pub table File | file_name: Str {
+  names        | "names.csv"
+  groups       | "groups.csv"
+  owned        | "owned.csv"
+  grants       | "grants.csv"
+  holdbacks    | "holdbacks.csv"
+}
+
+// Each message begins with its file and line.
+pub data Refused { messages: List<Text> }
+
+pub fn File.place(self, line: Size) -> Text { "{@file_name}:{line}" }
+
+pub fn File.refuse(self, line: Size, message: Str) -> Refused {
+  Refused { messages: ["{@place(line)}: {message}"] }
+}
+
+// Carries on past a row that `visit` rejects, so that the user can mend them all at once.
+pub fn each_row(file: File, text: Str, columns: [Str], visit: fn(csv.Reader) fails Mistake) {
+  var messages = List<Text>()
+  {
+    var row = csv.named_reader(text, ',')
+    row.rename_columns(names.key)
+    for column in columns {
+      if not row.names.has(column) { fail file.refuse(1, "the column \"{column}\" is missing") }
+    }
+
+    while row.next() {
+      if row.row.all(value => value.is_blank()) { continue }
+      visit(row) catch e { messages.push("{file.place(row.line)}: {e.message}") }
+    }
+  } catch csv.ParseError(e) {
+    messages.push("{file.place(e.line)}: {e.kind.message()}")
+  }
+
+  if messages.size > 0 { fail Refused { messages } }
+}
+
+pub fn cell(row: csv.Reader, column: Str) -> Text {
+  unicode.trim(row.get(column) else panic("each_row has checked the columns"))
+}
