@@ -1,0 +1,82 @@
+// Reads the rights owned, the grants and the holdbacks.
+
+import bitset { BitSet }
+import csv
+import time
+import ./names { Mistake, Names }
+import ./rights { Clause, Contract, Day, Kind, Period }
+import ./sheet { File, cell }
+import ./vocabulary { Vocabulary }
+
+// The text of each file.
+pub data Sources { names: Text, groups: Text, owned: Text, grants: Text, holdbacks: Text }
+
+pub data Catalog { known: Vocabulary, clauses_by_title: List<List<Clause>> }
+
+const clause_columns: List<Str> = [
+  "contract", "title", "territories", "languages", "media", "start", "end",
+]
+
+pub fn parse(sources: Sources) -> Catalog {
+  known = vocabulary.parse(sources.names, sources.groups)
+  clauses_by_title = List.filled(known.titles.singles.size, List<Clause>())
+  var catalog = Catalog { known, clauses_by_title }
+
+  sheet.each_row(:owned, sources.owned, clause_columns, row => catalog.add(row, :owned))
+  sheet.each_row(:grants, sources.grants, clause_columns + ["buyer", "type"], row => {
+    catalog.add(row, grant_kind(cell(row, "type")), required(row, "buyer"))
+  })
+
+  sheet.each_row(:holdbacks, sources.holdbacks, clause_columns, row => catalog.add(row, :holdback))
+  catalog
+}
+
+fn Catalog.add(edit self, row: csv.Reader, kind: Kind, buyer: Str = "") {
+  title = @known.titles.id(required(row, "title"))
+  @clauses_by_title[title].push(Clause {
+    contract: Contract { kind, name: required(row, "contract"), buyer },
+    line: row.line,
+    countries: selection(row, "territories", @known.countries),
+    languages: selection(row, "languages", @known.languages),
+    media: selection(row, "media", @known.media),
+    period: parse_period(required(row, "start"), required(row, "end")),
+  })
+}
+
+// An empty cell could mean "all", "none" or "not known yet", so it's never accepted.
+fn required(row: csv.Reader, column: Str) -> Text {
+  value = names.tidy(cell(row, column))
+  if value.is_empty() {
+    fail Mistake { message: "the cell for \"{column}\" is empty" }
+  }
+
+  value
+}
+
+fn selection(row: csv.Reader, column: Str, among: Names) -> BitSet {
+  among.select(required(row, column))
+}
+
+fn grant_kind(word: Str) -> Kind {
+  match names.key(word) {
+    "exclusive" => :exclusive
+    "nonexclusive" | "non-exclusive" => :nonexclusive
+    else => fail Mistake { message: "the type \"{word}\" isn't exclusive or nonexclusive" }
+  }
+}
+
+fn parse_period(start: Str, end: Str) -> Period {
+  first = parse_day(start)
+  last = if end.equals_no_case_ascii("perpetual") { rights.last_day } else { parse_day(end) }
+  if last < first {
+    fail Mistake { message: "it ends on {end}, before it starts on {start}" }
+  }
+
+  Period { first, last }
+}
+
+fn parse_day(text: Str) -> Day {
+  date = time.Date.parse(text)
+    else fail Mistake { message: "\"{text}\" isn't a date like 2027-01-31" }
+  date.day_number()
+}

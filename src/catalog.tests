@@ -1,0 +1,51 @@
+const header = "contract,title,territories,languages,media,start,end"
+
+fn with_grant(row: Str) -> Sources {
+  Sources {
+    names: "kind,name\ntitle,A\ntitle,B\ncountry,BE\ncountry,NL\nlanguage,Dutch\nmedium,TV\n",
+    groups: "group,members\nLow,BE; NL\n",
+    owned: "{header}\nO,B,Low,all,all,1970-01-01,Perpetual\n",
+    grants: "{header},buyer,type\n{row}\n",
+    holdbacks: "{header}\nH,A,BE,Dutch,TV,1970-01-02,1970-01-02\n",
+  }
+}
+
+fn refusal(grant: Str) -> Text {
+  _ = parse(with_grant(grant)) catch e {
+    return e.messages.join("\n").trim_prefix("grants.csv:2: ")
+  }
+
+  "accepted"
+}
+
+test "each row becomes a clause of its title" {
+  catalog = parse(with_grant("G,b,Low except BE,dutch,tv,1970-01-03,1970-02-01,Kino,Non-exclusive"))
+  [[holdback], [owned, grant]] = catalog.clauses_by_title else panic("the rows are misplaced")
+  expect holdback.contract == Contract { kind: :holdback, name: "H" }
+  expect holdback.period == Period { first: 1, last: 1 }
+  expect owned.contract == Contract { kind: :owned, name: "O" }
+  expect owned.period == Period { first: 0, last: rights.last_day }
+  expect grant.contract == Contract { kind: :nonexclusive, name: "G", buyer: "Kino" }
+  expect grant.countries.list() == [1]
+  expect grant.period == Period { first: 2, last: 31 }
+}
+
+test "a row that can't be understood is refused, and never skipped" {
+  expect refusal("G,C,BE,all,all,2027-01-01,2027-01-01,K,exclusive")
+    == `"C" isn't a title in names.csv`
+  expect refusal("G,A,BE,Duch,all,2027-01-01,2027-01-01,K,exclusive")
+    == `"Duch" isn't a language in names.csv`
+  expect refusal("G,A,BE,all,VHS,2027-01-01,2027-01-01,K,exclusive")
+    == `"VHS" isn't a medium in names.csv`
+  expect refusal("G,A,BE,all,all,2027-01-01,2027-02-29,K,exclusive")
+    == `"2027-02-29" isn't a date like 2027-01-31`
+  expect refusal("G,A,BE,all,all,2027-01-02,2027-01-01,K,exclusive")
+    == "it ends on 2027-01-01, before it starts on 2027-01-02"
+  expect refusal("G,A,BE,all,all,2027-01-01,,K,exclusive") == `the cell for "end" is empty`
+  expect refusal("G,A,BE,all,all,2027-01-01,2027-01-01,,exclusive")
+    == `the cell for "buyer" is empty`
+  expect refusal("G,A,BE,all,all,2027-01-01,2027-01-01,K,yes")
+    == `the type "yes" isn't exclusive or nonexclusive`
+  expect refusal("G,A,BE,NL,all,all,2027-01-01,2027-01-01,K,exclusive")
+    == "{csv.ErrorKind.wrong_cell_count.message()}"
+}
