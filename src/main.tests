@@ -1,0 +1,71 @@
+// Runs the whole command on a simulated machine, with the files in example/.
+import server/scenarios { CommandResult, read_file, run_command, write_file }
+
+const example: [(Str, [u8])] = embed "../example/"
+
+fn with_example(scene: fn(), without: Str = "") {
+  files = example.filter(((name, _)) => name != without)
+  scenarios.run(main, autostart: false, files: files, scene)
+}
+
+fn add_row(file: Str, row: Str) {
+  text = read_file(file) else panic("the example has every file")
+  write_file(file, "{text}{row}\n")
+}
+
+test "the report has every title, and leaves out what isn't owned" with scenarios {
+  with_example(() => {
+    add_row("names.csv", "title,Not Ours")
+    outcome = run_command(".")
+    expect outcome.exit_code == 0 and outcome.stderr == ""
+    expect outcome.stdout.starts_with("== Night Ferry ==\n\n  Countries: DACH\n")
+    expect outcome.stdout.cut_text("== Salt Orchard ==\n\n").1 == """
+        Countries: Benelux; DACH
+          Languages: French | Media: television; streaming
+            2026-06-01 to perpetual   available
+
+        Countries: Canada
+          Languages: French | Media: television; streaming
+            2026-06-01 to 2026-12-31  available
+            2027-01-01 to 2031-12-31  blocked            G-3 (exclusive to Maple Screen)
+            2032-01-01 to perpetual   available
+
+      == Not Ours ==
+
+        No owned rights to show.
+
+      """
+  })
+}
+
+test "a missing or empty file stops the report" with scenarios {
+  file = each(sheet.File.all).file_name
+  with_example(() => {
+    expect run_command(".")
+      == CommandResult { exit_code: 2, stderr: "avails: ./{file}: no such file or folder\n" }
+    write_file(file, "")
+    outcome = run_command(".")
+    expect outcome.exit_code == 2 and outcome.stdout == ""
+    expect outcome.stderr.starts_with("avails: {file}:1: the column ")
+  }, without: file)
+}
+
+test "a misspelled holdback stops the report" with scenarios {
+  with_example(() => {
+    add_row("holdbacks.csv", "H-2,Night Fery,all,all,all,2030-01-01,2030-12-31")
+    add_row("holdbacks.csv", "H-3,Night Ferry,Frnace,all,all,2030-01-01,2030-12-31")
+    stderr = """
+      avails: holdbacks.csv:3: "Night Fery" isn't a title in names.csv
+      avails: holdbacks.csv:4: "Frnace" isn't a country in names.csv or a group in groups.csv
+
+      """
+    expect run_command(".") == CommandResult { exit_code: 2, stderr }
+  })
+}
+
+test "a name can't add a line to the report, or control the terminal" with scenarios {
+  with_example(() => {
+    add_row("holdbacks.csv", "\"H\n2\u{1b}[2K\",Night Ferry,all,all,all,2030-01-01,2030-12-31")
+    expect run_command(".").stdout.contains("H 2\u{fffd}[2K (holdback)")
+  })
+}
