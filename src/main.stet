@@ -2,18 +2,11 @@
 
 import cli
 import io
-import ./availability { Query, Territory }
 import ./catalog
+import ./names
 import ./report
-import ./rights
+import ./request { Options }
 import ./sheet
-
-// Reports which rights are still for sale, and which contracts block the rest.
-data Options {
-  folder: cli.File,  // holds names.csv, groups.csv, owned.csv, grants.csv and holdbacks.csv
-}
-
-Options is cli.Cli { folder as "FOLDER" }
 
 const exit_no_report: u8 = 2
 
@@ -30,19 +23,11 @@ fn read_sources(folder: Path) -> catalog.Sources {
 
 fn run(options: Options) -> u8 {
   catalog.Catalog { known, clauses_by_title } = catalog.parse(read_sources(options.folder.path()))
-  query = Query {
-    territories: known.countries.everything()
-      .list()
-      .map(id => Territory { name: known.countries.singles[id], countries: [id] }),
-    languages: known.languages.everything().list(),
-    media: known.media.everything().list(),
-    period: rights.all_time,
-  }
-
+  asked = request.resolve(options, known)
   io.with_stdout(add => {
-    for title, clauses in clauses_by_title {
-      if title > 0 { add("\n") }
-      add(report.of_title(known, title, clauses, query))
+    for at, title in asked.titles {
+      if at > 0 { add("\n") }
+      add(report.of_title(known, title, clauses_by_title[title], asked))
     }
   })
 
@@ -50,10 +35,11 @@ fn run(options: Options) -> u8 {
 }
 
 fn main() -> u8 {
-  options = cli.read<Options>("avails") catch e { return cli.report(e) }
+  options = cli.read<Options>("avails", reject_repeats: true) catch e { return cli.report(e) }
   run(options) catch failure {
     match failure {
       sheet.Refused(e) => for message in e.messages { io.print_error("avails: {message}") }
+      names.Mistake(e) => io.print_error("avails: {e.message}")
       io.Error(e) => io.print_error("avails: {e.unquoted()}")
     }
 

@@ -69,3 +69,62 @@ test "a name can't add a line to the report, or control the terminal" with scena
     expect run_command(".").stdout.contains("H 2\u{fffd}[2K (holdback)")
   })
 }
+
+test "the options narrow the report" with scenarios {
+  with_example(() => {
+    stdout = """
+      == Night Ferry ==
+
+        Countries: Germany; Switzerland
+          Languages: German | Media: television
+            2028-12-31 to 2028-12-31  nonexclusive only  G-2 (nonexclusive to Alpen TV)
+            2029-01-01 to 2029-01-31  available
+
+      """
+    scope = "--territories 'DACH except Austria' --languages german --media television"
+    expect run_command(". --title 'night ferry' {scope} --from 2028-12-31 --to 2029-01-31")
+      == CommandResult { stdout }
+  })
+}
+
+test "an exclusive grant in one country takes every group that has it" with scenarios {
+  with_example(() => {
+    stdout = """
+      == Night Ferry ==
+
+        Groups: Benelux; Europe
+          Languages: French | Media: streaming
+            2028-01-01 to 2029-06-30  in part only       G-1 (exclusive to Polder Play)
+            2029-07-01 to 2033-12-31  available
+
+        Groups: DACH
+          Languages: French | Media: streaming
+            2028-01-01 to 2033-12-31  available
+
+        Groups: Francophone
+          Languages: French | Media: streaming
+            2028-01-01 to 2029-06-30  in part only       G-1 (exclusive to Polder Play); not owned in every country
+            2029-07-01 to 2033-12-31  in part only       not owned in every country
+
+      """
+    scope = "--languages French --media streaming --from 2028-01-01"
+    expect run_command(". --by group --title 'Night Ferry' {scope}") == CommandResult { stdout }
+  })
+}
+
+test "a wrong option stops the report" with scenarios {
+  (option, complaint) = each(
+    ("--title Nope", "isn't a title"),
+    ("--territories Asia", "isn't a country"),
+    ("--languages ''", "isn't a list"),
+    ("--media streaming --media television", "--media"),
+    ("--from 2027-02-30", "--from"),
+    ("--from 2027-02-02 --to 2027-02-01", "--to is before --from"),
+    ("--by group --territories Belgium", "no group"),
+  )
+  with_example(() => {
+    outcome = run_command(". {option}")
+    expect outcome.exit_code == 2 and outcome.stdout == ""
+    expect outcome.stderr.contains(complaint)
+  })
+}

@@ -2,23 +2,34 @@
 
 import bitset { BitSet }
 import printf
-import ./availability { ByLanguage, Query }
+import ./availability { ByLanguage }
 import ./labels
+import ./request { Request }
 import ./rights { Clause, Id }
 import ./timeline { Status, Window }
 import ./vocabulary { Vocabulary }
 
-pub fn of_title(known: Vocabulary, title: Id, clauses: [Clause], query: Query) -> Text {
+pub fn of_title(known: Vocabulary, title: Id, clauses: [Clause], asked: Request) -> Text {
   var body = ""
-  for part in availability.by_territory(clauses, query) {
+  for part in availability.by_territory(clauses, asked.query) {
     details = of_territory(known, part.answer)
     if details.is_empty() { continue }
-    countries = BitSet.of(part.ids.flat_map(at => query.territories[at].countries))
-    body += "\n" + line(1, "Countries: {labels.of_set(known.countries, countries)}") + details
+    body += "\n" + line(1, heading(known, asked, part.ids)) + details
   }
 
   if body.is_empty() { body = "\n" + line(1, "No owned rights to show.") }
   line(0, "== {known.titles.singles[title]} ==") + body
+}
+
+fn heading(known: Vocabulary, asked: Request, positions: [Id]) -> Text {
+  territories = positions.sorted().map(at => asked.query.territories[at])
+  match asked.view {
+    :country => {
+      countries = BitSet.of(territories.flat_map(territory => territory.countries))
+      "Countries: {labels.of_set(known.countries, countries)}"
+    }
+    :group => "Groups: " + territories.map(territory => territory.name).join("; ")
+  }
 }
 
 fn of_territory(known: Vocabulary, by_language: ByLanguage) -> Text {
