@@ -7,7 +7,7 @@ import ./rights { Clause, Id, Period }
 import ./timeline { Stack, Window }
 
 // Something that's sold as a whole: one country, or a group of them.
-pub data Territory { name: Text, countries: List<Id> } where countries.size > 0
+pub data Territory { name: Text = "", countries: List<Id> } where countries.size > 0
 
 pub data Query {
   territories: List<Territory>,

@@ -8,6 +8,7 @@ import ./report
 import ./request { Options }
 import ./sheet
 
+const exit_conflicts: u8 = 1
 const exit_no_report: u8 = 2
 
 // A missing file is an error, since without its contracts the report would offer too much.
@@ -24,14 +25,20 @@ fn read_sources(folder: Path) -> catalog.Sources {
 fn run(options: Options) -> u8 {
   catalog.Catalog { known, clauses_by_title } = catalog.parse(read_sources(options.folder.path()))
   asked = request.resolve(options, known)
+  var conflict_count = 0
   io.with_stdout(add => {
     for at, title in asked.titles {
       if at > 0 { add("\n") }
-      add(report.of_title(known, title, clauses_by_title[title], asked))
+      section = report.of_title(known, title, clauses_by_title[title], asked)
+      add(section.text)
+      conflict_count += section.conflict_count
     }
   })
 
-  0
+  if conflict_count == 0 { return 0 }
+  found = conflict_count.with_noun("contradiction", "contradictions")
+  io.print_error("avails: the contracts have {found}, marked CONFLICT in the report")
+  exit_conflicts
 }
 
 fn main() -> u8 {

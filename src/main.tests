@@ -128,3 +128,32 @@ test "a wrong option stops the report" with scenarios {
     expect outcome.stderr.contains(complaint)
   })
 }
+
+test "contradictory contracts are flagged, and still block" with scenarios {
+  with_example(() => {
+    add_row(
+      "grants.csv",
+      "G-4,Lumen,nonexclusive,Night Ferry,Francophone,French,streaming,2029-06-30,2029-12-31",
+    )
+    stdout = """
+      == Night Ferry ==
+
+        CONFLICT: G-1 (exclusive to Polder Play) at grants.csv:2 overlaps G-4 (nonexclusive to Lumen) at grants.csv:5
+          in Belgium | French | streaming | 2029-06-30 to 2029-06-30
+
+        CONFLICT: G-4 (nonexclusive to Lumen) at grants.csv:5 grants what isn't owned
+          in Canada | French | streaming | 2029-06-30 to 2029-12-31
+
+        Countries: Belgium
+          Languages: French | Media: streaming
+            2029-06-30 to 2029-06-30  blocked            G-1 (exclusive to Polder Play); G-4 (nonexclusive to Lumen)
+            2029-07-01 to 2029-12-31  nonexclusive only  G-4 (nonexclusive to Lumen)
+            2030-01-01 to 2033-12-31  available
+
+      """
+    stderr = "avails: the contracts have 2 contradictions, marked CONFLICT in the report\n"
+    scope = "--territories Belgium --languages French --media streaming --from 2029-06-30"
+    expect run_command(". --title 'Night Ferry' {scope}")
+      == CommandResult { exit_code: 1, stdout, stderr }
+  })
+}

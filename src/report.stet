@@ -3,13 +3,61 @@
 import bitset { BitSet }
 import printf
 import ./availability { ByLanguage }
+import ./conflicts { Extent }
 import ./labels
 import ./request { Request }
-import ./rights { Clause, Id }
+import ./rights { Clause, Id, Kind }
+import ./sheet
 import ./timeline { Status, Window }
 import ./vocabulary { Vocabulary }
 
-pub fn of_title(known: Vocabulary, title: Id, clauses: [Clause], asked: Request) -> Text {
+pub data Section { text: Text, conflict_count: Size }
+
+// A title's conflicts are all shown, whichever of its rights were asked for.
+pub fn of_title(known: Vocabulary, title: Id, clauses: [Clause], asked: Request) -> Section {
+  flags = conflict_flags(known, clauses)
+  text = line(0, "== {known.titles.singles[title]} ==")
+    + flags.join("")
+    + of_rights(known, clauses, asked)
+  Section { text, conflict_count: flags.size }
+}
+
+fn conflict_flags(known: Vocabulary, clauses: [Clause]) -> List<Text> {
+  clashes = conflicts.clashes(clauses).map(clash => {
+    first = clauses[clash.first]
+    second = clauses[clash.second]
+    flag(known, "{cite(first)} overlaps {cite(second)}", conflicts.overlap(first, second))
+  })
+
+  overreaches = conflicts.overreaches(clauses).map(overreach => {
+    flag(known, "{cite(clauses[overreach.grant])} grants what isn't owned", overreach.extent)
+  })
+
+  clashes + overreaches
+}
+
+fn flag(known: Vocabulary, summary: Str, extent: Extent) -> Text {
+  details = [
+    labels.of_set(known.countries, extent.countries),
+    labels.of_set(known.languages, extent.languages),
+    labels.of_set(known.media, extent.media),
+    labels.of_period(extent.period),
+  ]
+
+  "\n" + line(1, "CONFLICT: {summary}") + line(2, "in " + details.join(" | "))
+}
+
+fn cite(clause: Clause) -> Text {
+  "{labels.of_contract(clause.contract)} at {file_of(clause.contract.kind).place(clause.line)}"
+}
+
+table file_of(kind: Kind) -> sheet.File {
+  :owned                      => :owned
+  :holdback                   => :holdbacks
+  :exclusive or :nonexclusive => :grants
+}
+
+fn of_rights(known: Vocabulary, clauses: [Clause], asked: Request) -> Text {
   var body = ""
   for part in availability.by_territory(clauses, asked.query) {
     details = of_territory(known, part.answer)
@@ -17,8 +65,7 @@ pub fn of_title(known: Vocabulary, title: Id, clauses: [Clause], asked: Request)
     body += "\n" + line(1, heading(known, asked, part.ids)) + details
   }
 
-  if body.is_empty() { body = "\n" + line(1, "No owned rights to show.") }
-  line(0, "== {known.titles.singles[title]} ==") + body
+  if body.is_empty() { "\n" + line(1, "No owned rights to show.") } else { body }
 }
 
 fn heading(known: Vocabulary, asked: Request, positions: [Id]) -> Text {

@@ -1,0 +1,102 @@
+// Finds the contracts of a title that contradict each other.
+
+import bitset { BitSet }
+import ./availability { Query, Territory }
+import ./names
+import ./rights { Clause, Period }
+
+// A grant and a holdback or another grant that can't both be honored, by their positions among the
+// title's clauses.
+pub data Clash { first: Size, second: Size }
+
+// The rights that a conflict is about.
+pub data Extent { countries: BitSet, languages: BitSet, media: BitSet, period: Period }
+
+pub fn clashes(clauses: [Clause]) -> List<Clash> {
+  var found = List<Clash>()
+  for first in 0..clauses.size {
+    for second in first + 1..clauses.size {
+      if is_clash(clauses[first], clauses[second]) { found.push(Clash { first, second }) }
+    }
+  }
+
+  found
+}
+
+fn is_clash(a: Clause, b: Clause) -> Bool {
+  match (a.contract.kind, b.contract.kind) {
+    (:owned, _) | (_, :owned) | (:holdback, :holdback) | (:nonexclusive, :nonexclusive) => false
+    (:holdback, _) | (_, :holdback) => overlaps(a, b)
+    else => overlaps(a, b) and names.key(a.contract.buyer) != names.key(b.contract.buyer)
+  }
+}
+
+fn overlaps(a: Clause, b: Clause) -> Bool {
+  a.period.first <= b.period.last
+    and b.period.first <= a.period.last
+    and a.countries.has_any(b.countries)
+    and a.languages.has_any(b.languages)
+    and a.media.has_any(b.media)
+}
+
+pub fn overlap(a: Clause, b: Clause) -> Extent {
+  require overlaps(a, b)
+
+  Extent {
+    countries: intersection(a.countries, b.countries),
+    languages: intersection(a.languages, b.languages),
+    media: intersection(a.media, b.media),
+    period: Period {
+      first: max(a.period.first, b.period.first),
+      last: min(a.period.last, b.period.last),
+    },
+  }
+}
+
+fn intersection(take a: BitSet, b: BitSet) -> BitSet {
+  a.retain_all(b)
+  a
+}
+
+// Rights that were granted without being owned. `grant` is a position among the title's clauses.
+pub data Overreach { grant: Size, extent: Extent }
+
+pub fn overreaches(clauses: [Clause]) -> List<Overreach> {
+  owned = clauses.filter(clause => clause.contract.kind is :owned)
+  var found = List<Overreach>()
+  for grant, clause in clauses {
+    if clause.contract.kind is :owned | :holdback { continue }
+    for extent in unowned_parts(owned, clause) { found.push(Overreach { grant, extent }) }
+  }
+
+  found
+}
+
+fn unowned_parts(owned: [Clause], grant: Clause) -> List<Extent> {
+  granted_countries = grant.countries.list()
+  query = Query {
+    territories: granted_countries.map(id => Territory { countries: [id] }),
+    languages: grant.languages.list(),
+    media: grant.media.list(),
+    period: grant.period,
+  }
+
+  var parts = List<Extent>()
+  for territories in availability.by_territory(owned, query) {
+    for languages in territories.answer {
+      for media in languages.answer {
+        for window in media.answer {
+          if window.standing.is_wholly_owned { continue }
+          parts.push(Extent {
+            countries: BitSet.of(territories.ids.map(at => granted_countries[at])),
+            languages: BitSet.of(languages.ids),
+            media: BitSet.of(media.ids),
+            period: window.period,
+          })
+        }
+      }
+    }
+  }
+
+  parts
+}

@@ -1,0 +1,36 @@
+import ./rights { Kind }
+import ./samples { clause }
+
+test "which kinds of contract clash, when they share a single day" {
+  a: Kind = each(Kind.all)
+  b: Kind = each(Kind.all)
+  clashing: List<(Kind, Kind)> = [
+    (:exclusive, :exclusive),
+    (:exclusive, :nonexclusive),
+    (:exclusive, :holdback),
+    (:nonexclusive, :holdback),
+  ]
+  earlier = clause(a, "A", 0, 5, buyer: "Ann")
+  expect is_clash(earlier, clause(b, "B", 5, 9, buyer: "Bo"))
+    == (clashing.has((a, b)) or clashing.has((b, a)))
+  expect not is_clash(earlier, clause(b, "B", 6, 9, buyer: "Bo"))
+}
+
+test "a buyer doesn't shut itself out" {
+  renewed = [
+    clause(:exclusive, "A", 0, 5, buyer: "Kino"),
+    clause(:exclusive, "B", 5, 9, buyer: "KINO"),
+  ]
+  expect clashes(renewed).is_empty()
+}
+
+test "a grant may span several acquisitions, but not a gap between them" {
+  found = overreaches([
+    clause(:owned, "A", 0, 3),
+    clause(:owned, "B", 4, 6),
+    clause(:owned, "C", 8, 9),
+    clause(:nonexclusive, "G", 0, 9),
+    clause(:holdback, "H", 20, 30),
+  ])
+  expect found.map(one => (one.grant, one.extent.period)) == [(3, Period { first: 7, last: 7 })]
+}
