@@ -1,0 +1,62 @@
+#!/bin/sh
+# Runs the built program on a large catalog, with 250 countries, 40 languages and 8 media. Each
+# title has 50 grants, but for the first, which has 2,000.
+set -e
+titles=${TITLES:-300}
+
+awk -v titles="$titles" '
+function pick(n) { return int(rand() * n) }
+function period(year) {
+  return sprintf("%d-%02d-01,%d-%02d-28", year, 1 + pick(12), year + 1 + pick(3), 1 + pick(12))
+}
+function scope(place) {
+  place = pick(5) ? "C" pick(250) : "Region" pick(25)
+  return place "," (pick(2) ? "all" : "L" pick(40)) ",M" pick(8) "; M" pick(8) "," period(2020 + pick(20))
+}
+BEGIN {
+  srand(1)
+  print "kind,name" > "names.csv"
+  for (n = 0; n < 250; n++) print "country,C" n > "names.csv"
+  for (n = 0; n < 40; n++) print "language,L" n > "names.csv"
+  for (n = 0; n < 8; n++) print "medium,M" n > "names.csv"
+
+  print "group,members\nWorld,all" > "groups.csv"
+  for (region = 0; region < 25; region++) {
+    members = ""
+    for (n = 0; n < 15; n++) members = members "C" (region * 10 + n) % 250 ";"
+    print "Region" region "," members > "groups.csv"
+  }
+
+  header = "contract,title,territories,languages,media,start,end"
+  print header > "owned.csv"
+  print header > "holdbacks.csv"
+  print header ",buyer,type" > "grants.csv"
+  for (title = 0; title < titles; title++) {
+    print "title,T" title > "names.csv"
+    print "A" title ",T" title ",World,all,all,2020-01-01,perpetual" > "owned.csv"
+    print "H" title ",T" title "," scope() > "holdbacks.csv"
+    for (n = 0; n < (title ? 50 : 2000); n++) {
+      type = pick(3) ? "nonexclusive" : "exclusive"
+      print "G" title "-" n ",T" title "," scope() ",Buyer " pick(500) "," type > "grants.csv"
+    }
+  }
+}'
+
+for view in country group; do
+  start=$(date +%s)
+  code=0
+  "$PROGRAM" . --by "$view" > report 2> errors || code=$?
+  echo "$titles titles by $view took $(( $(date +%s) - start )) s"
+
+  # So many random grants are sure to contradict each other.
+  [ "$code" = 1 ]
+  [ "$(grep -c '^== ' report)" = "$titles" ]
+  [ "$(grep -c '^  CONFLICT' report)" = "$(tr -cd 0-9 < errors)" ]
+done
+
+# A report that can't be written mustn't pass for a whole one.
+if [ -c /dev/full ]; then
+  code=0
+  "$PROGRAM" . --title T1 > /dev/full 2> errors || code=$?
+  [ "$code" = 2 ]
+fi
