@@ -17,13 +17,100 @@ pub data Standing { status: Status, is_wholly_owned: Bool, blockers: List<Contra
 
 pub data Window { period: Period, standing: Standing }
 
+pub spec fn binds(clauses: [Clause], stack: [Size], kind: Kind, day: Day) -> Bool {
+  any at in stack {
+    at < clauses.size and clauses[at].contract.kind == kind and clauses[at].period.has(day)
+  }
+}
+
+pub spec fn is_free(clauses: [Clause], stack: [Size], day: Day) -> Bool {
+  binds(clauses, stack, :owned, day)
+    and not binds(clauses, stack, :holdback, day)
+    and not binds(clauses, stack, :exclusive, day)
+}
+
+pub spec fn is_blocker(clauses: [Clause], stack: [Size], contract: Contract, day: Day) -> Bool {
+  contract.kind is not :owned and any at in stack {
+    at < clauses.size and clauses[at].contract == contract and clauses[at].period.has(day)
+  }
+}
+
+pub spec fn is_status(status: Status, clauses: [Clause], stacks: [Stack], day: Day) -> Bool {
+  all_free = every stack in stacks { is_free(clauses, stack, day) }
+  any_free = any stack in stacks { is_free(clauses, stack, day) }
+  is_shared = any stack in stacks { binds(clauses, stack, :nonexclusive, day) }
+  any_owned = any stack in stacks { binds(clauses, stack, :owned, day) }
+  match status {
+    :available => all_free and not is_shared
+    :nonexclusive_only => all_free and is_shared
+    :in_part_only => any_free and not all_free
+    :blocked => any_owned and not any_free
+    :unowned => not any_owned
+  }
+}
+
+pub spec fn are_blockers(
+  blockers: [Contract],
+  clauses: [Clause],
+  stacks: [Stack],
+  day: Day,
+) -> Bool {
+  every contract: Contract {
+    blockers.has(contract) == any stack in stacks { is_blocker(clauses, stack, contract, day) }
+  }
+}
+
+pub spec fn is_standing(standing: Standing, clauses: [Clause], stacks: [Stack], day: Day) -> Bool {
+  opaque
+  is_status(standing.status, clauses, stacks, day)
+    and are_blockers(standing.blockers, clauses, stacks, day)
+}
+
+// The windows run from the first day to the last, with no gap and no overlap.
+pub spec fn divides(found: [Window], first: Int, last: Int) -> Bool {
+  if found.size == 0 { return last == first - 1 }
+  found[0].period.first == first
+    and found[found.size - 1].period.last == last
+    and every at in 1..found.size { found[at].period.first == found[at - 1].period.last + 1 }
+}
+
+pub spec fn holds_throughout(window: Window, clauses: [Clause], stacks: [Stack]) -> Bool {
+  every day: Day {
+    if window.period.has(day) { is_standing(window.standing, clauses, stacks, day) }
+  }
+}
+
+pub spec fn is_timeline(
+  found: [Window],
+  clauses: [Clause],
+  stacks: [Stack],
+  period: Period,
+) -> Bool {
+  opaque
+  divides(found, period.first, period.last)
+    and every window in found { holds_throughout(window, clauses, stacks) }
+}
+
 // Divides the period into windows, each as long as the territory's standing stays the same.
 pub fn windows(clauses: [Clause], stacks: [Stack], period: Period) -> List<Window> {
+  claim is_timeline(result, clauses, stacks, period)
+
   var found = List<Window>(), first = period.first
   loop {
+    invariant period.has(first) and divides(found, period.first, first - 1)
+    invariant every window in found { holds_throughout(window, clauses, stacks) }
+
     last = last_unchanged_day(clauses, stacks, Period { first, last: period.last })
     standing = standing_on(clauses, stacks, first)
-    extend(edit found, Window { period: Period { first, last }, standing })
+    next = Window { period: Period { first, last }, standing }
+    prove every day: Day {
+      if first <= day <= last { is_standing(next.standing, clauses, stacks, day) }
+    } by {
+      standing_carries_over(next.standing, clauses, stacks, first, day)
+    }
+
+    prove holds_throughout(next, clauses, stacks)
+    extend(edit found, next)
     if last == period.last { return found }
     first = last + 1
   }
@@ -38,8 +125,54 @@ fn extend(edit found: List<Window>, take next: Window) {
   }
 }
 
+// The clause is in force on all of these days, or on none.
+spec fn is_steady(clauses: [Clause], at: Size, first: Day, last: Day) -> Bool {
+  if at >= clauses.size { return true }
+  term = clauses[at].period
+  last < term.first or term.last < first or (term.first <= first and last <= term.last)
+}
+
+proof fn standing_carries_over(
+  standing: Standing,
+  clauses: [Clause],
+  stacks: [Stack],
+  first: Day,
+  day: Day,
+) {
+  require first <= day and is_standing(standing, clauses, stacks, first)
+  require every stack in stacks {
+    every at in stack { is_steady(clauses, at, first, day) }
+  }
+
+  claim is_standing(standing, clauses, stacks, day)
+
+  prove every stack in stacks {
+    every kind: Kind {
+      binds(clauses, stack, kind, day) == binds(clauses, stack, kind, first)
+    }
+  }
+
+  prove every stack in stacks {
+    is_free(clauses, stack, day) == is_free(clauses, stack, first)
+  }
+
+  prove every stack in stacks {
+    every contract: Contract {
+      is_blocker(clauses, stack, contract, day) == is_blocker(clauses, stack, contract, first)
+    }
+  }
+
+  prove is_status(standing.status, clauses, stacks, day)
+  prove are_blockers(standing.blockers, clauses, stacks, day)
+}
+
 // Returns how far into the period the clauses in force stay those of its first day.
 fn last_unchanged_day(clauses: [Clause], stacks: [Stack], period: Period) -> Day {
+  claim period.has(result)
+  claim every stack in stacks {
+    every at in stack { is_steady(clauses, at, period.first, result) }
+  }
+
   var last = period.last
   for stack in stacks {
     for at in stack {
@@ -56,6 +189,8 @@ fn last_unchanged_day(clauses: [Clause], stacks: [Stack], period: Period) -> Day
 }
 
 fn standing_on(clauses: [Clause], stacks: [Stack], day: Day) -> Standing {
+  claim is_standing(result, clauses, stacks, day)
+
   statuses = stacks.map(stack => country_status(clauses, stack, day))
   Standing {
     status: whole_status(statuses),
@@ -65,6 +200,12 @@ fn standing_on(clauses: [Clause], stacks: [Stack], day: Day) -> Standing {
 }
 
 fn country_status(clauses: [Clause], stack: Stack, day: Day) -> Status {
+  claim result.is_on_offer() == is_free(clauses, stack, day)
+  claim (result is :unowned) == not binds(clauses, stack, :owned, day)
+  claim if result.is_on_offer() {
+    (result is :nonexclusive_only) == binds(clauses, stack, :nonexclusive, day)
+  }
+
   status_under(
     is_in_force(clauses, stack, :owned, day),
     is_in_force(clauses, stack, :holdback, day),
@@ -74,6 +215,8 @@ fn country_status(clauses: [Clause], stack: Stack, day: Day) -> Status {
 }
 
 fn is_in_force(clauses: [Clause], stack: Stack, kind: Kind, day: Day) -> Bool {
+  claim result == binds(clauses, stack, kind, day)
+
   stack.any(at => clauses[at].contract.kind == kind and clauses[at].period.has(day))
 }
 
@@ -96,6 +239,8 @@ fn whole_status(countries: [Status]) -> Status {
 }
 
 fn blockers_on(clauses: [Clause], stacks: [Stack], day: Day) -> List<Contract> {
+  claim are_blockers(result, clauses, stacks, day)
+
   var blockers = List<Contract>()
   for stack in stacks {
     for at in stack {
