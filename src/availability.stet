@@ -3,8 +3,10 @@
 // There can be 100,000 such combinations, but the contracts treat most of them alike. So each step
 // groups its names by the clauses that cover them, and does the work once for each group.
 
-import ./rights { Clause, Id, Period }
-import ./timeline { Stack, Window }
+part availability_proof
+
+import ./rights { Clause, Contract, Day, Id, Kind, Period, Right }
+import ./timeline { Stack, Standing, Window }
 
 // Something that's sold as a whole: one country, or a group of them.
 pub data Territory { name: Text = "", countries: List<Id> } where countries.size > 0
@@ -17,7 +19,7 @@ pub data Query {
 }
 
 // Territories, languages or media for which the answer is the same.
-pub data Part<T> { ids: List<Id>, answer: T }
+pub data Part<T> { ids: List<Id>, answer: T } where ids.size > 0
 
 pub type ByMedium = List<Part<List<Window>>>
 pub type ByLanguage = List<Part<ByMedium>>
@@ -25,53 +27,229 @@ pub type ByLanguage = List<Part<ByMedium>>
 // Its ids are positions in the query's territories.
 pub type ByTerritory = List<Part<ByLanguage>>
 
-pub fn by_territory(clauses: [Clause], query: Query) -> ByTerritory {
-  alike =
-    positions(query.territories.size).group_by(at => stacks_of(clauses, query.territories[at]))
-  var parts: ByTerritory = []
-  for stacks, ids in alike {
-    add_part(edit parts, ids, by_language(clauses, stacks, query))
+// What the report may say of a territory, in one language and medium on one day.
+pub spec fn is_true(
+  standing: Standing,
+  clauses: [Clause],
+  countries: [Id],
+  language: Id,
+  medium: Id,
+  day: Day,
+) -> Bool {
+  opaque
+  all_exclusive = every country in countries {
+    rights.is_sellable_exclusively(clauses, Right { country, language, medium, day })
   }
 
-  parts
+  all_sellable = every country in countries {
+    rights.is_sellable(clauses, Right { country, language, medium, day })
+  }
+
+  any_sellable = any country in countries {
+    rights.is_sellable(clauses, Right { country, language, medium, day })
+  }
+
+  any_owned = any country in countries {
+    rights.is_under(clauses, :owned, Right { country, language, medium, day })
+  }
+
+  has_right_status = match standing.status {
+    :available => all_exclusive
+    :nonexclusive_only => all_sellable and not all_exclusive
+    :in_part_only => any_sellable and not all_sellable
+    :blocked => any_owned and not any_sellable
+    :unowned => not any_owned
+  }
+
+  has_right_status and every contract: Contract {
+    standing.blockers.has(contract) == any country in countries {
+      rights.is_in_the_way(clauses, contract, Right { country, language, medium, day })
+    }
+  }
+}
+
+// Each day of the period is in one window, which tells the truth about it.
+pub spec fn are_true(
+  windows: [Window],
+  clauses: [Clause],
+  countries: [Id],
+  language: Id,
+  medium: Id,
+  period: Period,
+) -> Bool {
+  opaque
+  timeline.divides(windows, period.first, period.last) and every window in windows {
+    every day: Day {
+      if window.period.first <= day <= window.period.last {
+        is_true(window.standing, clauses, countries, language, medium, day)
+      }
+    }
+  }
+}
+
+// The parts have all of these ids, and no others.
+pub spec fn share_out<T>(parts: [Part<T>], ids: [Id]) -> Bool {
+  (every id in ids {
+    any part in parts { part.ids.has(id) }
+  })
+    and every part in parts {
+      every id in part.ids { ids.has(id) }
+    }
+}
+
+// Every language and medium that was asked for has its true windows.
+pub spec fn is_true_of(
+  answer: [Part<ByMedium>],
+  clauses: [Clause],
+  countries: [Id],
+  query: Query,
+) -> Bool {
+  opaque
+  share_out(answer, query.languages) and every languages in answer {
+    share_out(languages.answer, query.media) and every media in languages.answer {
+      every language in languages.ids {
+        every medium in media.ids {
+          are_true(media.answer, clauses, countries, language, medium, query.period)
+        }
+      }
+    }
+  }
+}
+
+pub fn by_territory(clauses: [Clause], query: Query) -> ByTerritory {
+  claim every at in 0..query.territories.size {
+    any part in result { part.ids.has(at) }
+  }
+
+  claim every part in result {
+    every at in part.ids {
+      at < query.territories.size
+        and is_true_of(part.answer, clauses, query.territories[at].countries, query)
+    }
+  }
+
+  alike = alike_territories(clauses, query.territories)
+  answers =
+    alike.map(part => Part { ids: part.ids, answer: by_language(clauses, part.answer, query) })
+  prove every index, part in answers {
+    every at in part.ids {
+      at < query.territories.size
+        and is_true_of(part.answer, clauses, query.territories[at].countries, query)
+    }
+  } by {
+    answer_is_true(
+      part.answer,
+      clauses,
+      alike[index].answer,
+      query.territories[at].countries,
+      query,
+    )
+  }
+
+  prove every index, part in alike { answers[index].ids == part.ids }
+  prove every at in 0..query.territories.size {
+    any part in answers { part.ids.has(at) }
+  }
+
+  merged(answers)
 }
 
 fn by_language(clauses: [Clause], stacks: [Stack], query: Query) -> ByLanguage {
-  alike = query.languages.group_by(language => in_language(clauses, stacks, language))
-  var parts: ByLanguage = []
-  for narrowed, ids in alike {
-    add_part(edit parts, ids, by_medium(clauses, narrowed, query))
+  claim answers_languages(result, clauses, stacks, query)
+
+  singles = query.languages.map(id => Part { ids: [id], answer: in_language(clauses, stacks, id) })
+  prove every at, id in query.languages { singles[at].ids.has(id) }
+  prove share_out(singles, query.languages)
+  alike = merged(singles)
+  prove share_out(alike, query.languages)
+  prove every part in alike {
+    every id in part.ids { part.answer == language_stacks(clauses, stacks, id) }
   }
 
-  parts
+  answers =
+    alike.map(part => Part { ids: part.ids, answer: by_medium(clauses, part.answer, query) })
+  prove every index, part in alike { answers[index].ids == part.ids }
+  prove answers_languages(answers, clauses, stacks, query)
+  merged(answers)
 }
 
 fn by_medium(clauses: [Clause], stacks: [Stack], query: Query) -> ByMedium {
-  alike = query.media.group_by(medium => in_medium(clauses, stacks, medium))
-  var parts: ByMedium = []
-  for narrowed, ids in alike {
-    add_part(edit parts, ids, timeline.windows(clauses, narrowed, query.period))
+  claim answers_media(result, clauses, stacks, query)
+
+  singles = query.media.map(id => Part { ids: [id], answer: in_medium(clauses, stacks, id) })
+  prove every at, id in query.media { singles[at].ids.has(id) }
+  prove share_out(singles, query.media)
+  alike = merged(singles)
+  prove share_out(alike, query.media)
+  prove every part in alike {
+    every id in part.ids { part.answer == medium_stacks(clauses, stacks, id) }
   }
 
-  parts
+  answers = alike.map(part => Part {
+    ids: part.ids,
+    answer: timeline.windows(clauses, part.answer, query.period),
+  })
+
+  prove every index, part in alike { answers[index].ids == part.ids }
+  prove answers_media(answers, clauses, stacks, query)
+  merged(answers)
 }
 
-// Different clauses can still give the same answer, as two rows of one contract do.
-fn add_part<T: Equal>(edit parts: List<Part<T>>, ids: [Id], take answer: T) {
-  if parts.find_where(part => part.answer == answer) is some(at) {
-    parts[at].ids.extend(ids)
-  } else {
-    parts.push(Part { ids, answer })
+// Joins the parts that have the same answer.
+fn merged<T: Equal>(take parts: List<Part<T>>) -> List<Part<T>> {
+  claim is_within(old parts, result) and is_within(result, old parts)
+
+  var joined = List<Part<T>>()
+  for done, part in take parts {
+    invariant is_within((old parts)[..done], joined)
+    invariant is_within(joined, old parts)
+
+    if joined.find_where(earlier => earlier.answer == part.answer) is some(at) {
+      joined[at].ids.extend(part.ids)
+    } else {
+      joined.push(part)
+    }
   }
+
+  joined
+}
+
+fn alike_territories(clauses: [Clause], territories: [Territory]) -> List<Part<List<Stack>>> {
+  claim every at in 0..territories.size {
+    any part in result { part.ids.has(at) }
+  }
+
+  claim every part in result {
+    every at in part.ids {
+      at < territories.size and are_stacks_of(part.answer, clauses, territories[at].countries)
+    }
+  }
+
+  var singles = List<Part<List<Stack>>>()
+  for at, territory in territories {
+    invariant singles.size == at
+    invariant every done, part in singles {
+      part.ids == [done] and are_stacks_of(part.answer, clauses, territories[done].countries)
+    }
+
+    singles.push(Part { ids: [at], answer: stacks_of(clauses, territory) })
+  }
+
+  prove every at in 0..territories.size { singles[at].ids.has(at) }
+  merged(singles)
 }
 
 fn stacks_of(clauses: [Clause], territory: Territory) -> List<Stack> {
+  claim are_stacks_of(result, clauses, territory.countries)
+
   var stacks = List<Stack>()
   for country in territory.countries { stacks.push_unique(stack_of(clauses, country)) }
   stacks
 }
 
 fn stack_of(clauses: [Clause], country: Id) -> Stack {
+  claim is_stack_of(result, clauses, country)
+
   var stack: Stack = []
   for at, clause in clauses {
     if clause.countries.has(country) { stack.push(at) }
@@ -81,11 +259,13 @@ fn stack_of(clauses: [Clause], country: Id) -> Stack {
 }
 
 fn in_language(clauses: [Clause], stacks: [Stack], language: Id) -> List<Stack> {
+  claim result == language_stacks(clauses, stacks, language)
+
   stacks.map(stack => stack.filter(at => clauses[at].languages.has(language)))
 }
 
 fn in_medium(clauses: [Clause], stacks: [Stack], medium: Id) -> List<Stack> {
+  claim result == medium_stacks(clauses, stacks, medium)
+
   stacks.map(stack => stack.filter(at => clauses[at].media.has(medium)))
 }
-
-fn positions(count: Size) -> List<Id> { List.filled_by(count, at => at) }

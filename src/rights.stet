@@ -32,3 +32,32 @@ pub data Clause {
   media: BitSet,
   period: Period,
 }
+
+// The smallest thing that can be sold. The rules of the trade are stated below in these terms.
+pub data Right { country: Id, language: Id, medium: Id, day: Day }
+
+pub spec fn covers(clause: Clause, right: Right) -> Bool {
+  clause.countries.has(right.country)
+    and clause.languages.has(right.language)
+    and clause.media.has(right.medium)
+    and clause.period.first <= right.day <= clause.period.last
+}
+
+pub spec fn is_under(clauses: [Clause], kind: Kind, right: Right) -> Bool {
+  any clause in clauses { clause.contract.kind == kind and covers(clause, right) }
+}
+
+pub spec fn is_sellable(clauses: [Clause], right: Right) -> Bool {
+  is_under(clauses, :owned, right)
+    and not is_under(clauses, :holdback, right)
+    and not is_under(clauses, :exclusive, right)
+}
+
+pub spec fn is_sellable_exclusively(clauses: [Clause], right: Right) -> Bool {
+  is_sellable(clauses, right) and not is_under(clauses, :nonexclusive, right)
+}
+
+pub spec fn is_in_the_way(clauses: [Clause], contract: Contract, right: Right) -> Bool {
+  contract.kind is not :owned
+    and any clause in clauses { clause.contract == contract and covers(clause, right) }
+}
