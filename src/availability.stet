@@ -154,6 +154,28 @@ pub fn by_territory(clauses: [Clause], query: Query) -> ByTerritory {
   merged(answers)
 }
 
+// Whoever sells what's offered breaks no promise: all that they can meet in any of its countries is
+// a nonexclusive grant, and then they've been told not to sell exclusively.
+pub proof fn offer_breaks_no_contract(
+  standing: Standing,
+  clauses: [Clause],
+  countries: [Id],
+  sold: Right,
+) {
+  require is_true(standing, clauses, countries, sold.language, sold.medium, sold.day)
+  require standing.status is :available | :nonexclusive_only
+  require countries.has(sold.country)
+  claim any clause in clauses {
+    clause.contract.kind is :owned and rights.covers(clause, sold)
+  }
+
+  claim every clause in clauses {
+    if rights.covers(clause, sold) and clause.contract.kind is not :owned {
+      clause.contract.kind is :nonexclusive and standing.status is :nonexclusive_only
+    }
+  }
+}
+
 fn by_language(clauses: [Clause], stacks: [Stack], query: Query) -> ByLanguage {
   claim answers_languages(result, clauses, stacks, query)
 

@@ -3,7 +3,7 @@
 import bitset { BitSet }
 import ./availability { Query, Territory }
 import ./names
-import ./rights { Clause, Period }
+import ./rights { Clause, Period, Right }
 
 // A grant and a holdback or another grant that can't both be honored, by their positions among the
 // title's clauses.
@@ -32,6 +32,10 @@ fn is_clash(a: Clause, b: Clause) -> Bool {
 }
 
 fn overlaps(a: Clause, b: Clause) -> Bool {
+  claim every right: Right {
+    if rights.covers(a, right) and rights.covers(b, right) { result }
+  }
+
   a.period.first <= b.period.last
     and b.period.first <= a.period.last
     and a.countries.has_any(b.countries)
