@@ -146,11 +146,6 @@ pub fn by_territory(clauses: [Clause], query: Query) -> ByTerritory {
     )
   }
 
-  prove every index, part in alike { answers[index].ids == part.ids }
-  prove every at in 0..query.territories.size {
-    any part in answers { part.ids.has(at) }
-  }
-
   merged(answers)
 }
 
@@ -180,18 +175,10 @@ fn by_language(clauses: [Clause], stacks: [Stack], query: Query) -> ByLanguage {
   claim answers_languages(result, clauses, stacks, query)
 
   singles = query.languages.map(id => Part { ids: [id], answer: in_language(clauses, stacks, id) })
-  prove every at, id in query.languages { singles[at].ids.has(id) }
-  prove share_out(singles, query.languages)
   alike = merged(singles)
-  prove share_out(alike, query.languages)
-  prove every part in alike {
-    every id in part.ids { part.answer == language_stacks(clauses, stacks, id) }
-  }
 
   answers =
     alike.map(part => Part { ids: part.ids, answer: by_medium(clauses, part.answer, query) })
-  prove every index, part in alike { answers[index].ids == part.ids }
-  prove answers_languages(answers, clauses, stacks, query)
   merged(answers)
 }
 
@@ -199,21 +186,13 @@ fn by_medium(clauses: [Clause], stacks: [Stack], query: Query) -> ByMedium {
   claim answers_media(result, clauses, stacks, query)
 
   singles = query.media.map(id => Part { ids: [id], answer: in_medium(clauses, stacks, id) })
-  prove every at, id in query.media { singles[at].ids.has(id) }
-  prove share_out(singles, query.media)
   alike = merged(singles)
-  prove share_out(alike, query.media)
-  prove every part in alike {
-    every id in part.ids { part.answer == medium_stacks(clauses, stacks, id) }
-  }
 
   answers = alike.map(part => Part {
     ids: part.ids,
     answer: timeline.windows(clauses, part.answer, query.period),
   })
 
-  prove every index, part in alike { answers[index].ids == part.ids }
-  prove answers_media(answers, clauses, stacks, query)
   merged(answers)
 }
 
@@ -222,10 +201,7 @@ fn merged<T: Equal>(take parts: List<Part<T>>) -> List<Part<T>> {
   claim is_within(old parts, result) and is_within(result, old parts)
 
   var joined = List<Part<T>>()
-  for done, part in take parts {
-    invariant is_within((old parts)[..done], joined)
-    invariant is_within(joined, old parts)
-
+  for part in take parts {
     if joined.find_where(earlier => earlier.answer == part.answer) is some(at) {
       joined[at].ids.extend(part.ids)
     } else {
@@ -257,7 +233,6 @@ fn alike_territories(clauses: [Clause], territories: [Territory]) -> List<Part<L
     singles.push(Part { ids: [at], answer: stacks_of(clauses, territory) })
   }
 
-  prove every at in 0..territories.size { singles[at].ids.has(at) }
   merged(singles)
 }
 

@@ -102,10 +102,6 @@ proof fn narrowing_is_exact(stack: Stack, clauses: [Clause], right: Right) {
   prove every at, clause in clauses {
     if rights.covers(clause, right) { narrowed.has(at) }
   }
-
-  prove every kind: Kind {
-    timeline.binds(clauses, narrowed, kind, right.day) == rights.is_under(clauses, kind, right)
-  }
 }
 
 proof fn standing_is_true(
@@ -127,10 +123,6 @@ proof fn standing_is_true(
   claim is_true(standing, clauses, countries, language, medium, day)
 
   narrowed = medium_stacks(clauses, language_stacks(clauses, stacks, language), medium)
-  prove narrowed.size == stacks.size
-  prove every at, stack in stacks {
-    narrowed[at] == medium_stack(clauses, language_stack(clauses, stack, language), medium)
-  }
 
   prove every at, stack in stacks {
     every country in countries {

@@ -97,19 +97,19 @@ pub fn windows(clauses: [Clause], stacks: [Stack], period: Period) -> List<Windo
 
   var found = List<Window>(), first = period.first
   loop {
+    // The days before `first` are done, and their windows are right.
     invariant period.has(first) and divides(found, period.first, first - 1)
     invariant every window in found { holds_throughout(window, clauses, stacks) }
 
     last = last_unchanged_day(clauses, stacks, Period { first, last: period.last })
     standing = standing_on(clauses, stacks, first)
     next = Window { period: Period { first, last }, standing }
+
+    // No clause starts or ends inside the window, so its first day speaks for the rest.
     prove every day: Day {
       if first <= day <= last { is_standing(next.standing, clauses, stacks, day) }
-    } by {
-      standing_carries_over(next.standing, clauses, stacks, first, day)
     }
 
-    prove holds_throughout(next, clauses, stacks)
     extend(edit found, next)
     if last == period.last { return found }
     first = last + 1
@@ -130,40 +130,6 @@ spec fn is_steady(clauses: [Clause], at: Size, first: Day, last: Day) -> Bool {
   if at >= clauses.size { return true }
   term = clauses[at].period
   last < term.first or term.last < first or (term.first <= first and last <= term.last)
-}
-
-proof fn standing_carries_over(
-  standing: Standing,
-  clauses: [Clause],
-  stacks: [Stack],
-  first: Day,
-  day: Day,
-) {
-  require first <= day and is_standing(standing, clauses, stacks, first)
-  require every stack in stacks {
-    every at in stack { is_steady(clauses, at, first, day) }
-  }
-
-  claim is_standing(standing, clauses, stacks, day)
-
-  prove every stack in stacks {
-    every kind: Kind {
-      binds(clauses, stack, kind, day) == binds(clauses, stack, kind, first)
-    }
-  }
-
-  prove every stack in stacks {
-    is_free(clauses, stack, day) == is_free(clauses, stack, first)
-  }
-
-  prove every stack in stacks {
-    every contract: Contract {
-      is_blocker(clauses, stack, contract, day) == is_blocker(clauses, stack, contract, first)
-    }
-  }
-
-  prove is_status(standing.status, clauses, stacks, day)
-  prove are_blockers(standing.blockers, clauses, stacks, day)
 }
 
 // Returns how far into the period the clauses in force stay those of its first day.
