@@ -16,3 +16,18 @@
 5. The report names every contract that's in my way, and no other.
 6. A misspelled name or a missing file never frees a right: it stops the report.
 7. Contracts that contradict each other are flagged, and each still blocks what it covers.
+
+## Other rules
+- Without `--from`, past windows are shown too. The report never depends on today's date.
+- A title's conflicts are all shown, even if the options leave out the rights that they're about.
+  Those of titles that `--title` leaves out aren't, but every row is still checked for mistakes.
+- `--by group` shows only the groups that lie wholly within `--territories`. It's an error if there
+  are none.
+- A holdback of something that isn't owned is no conflict.
+- An empty cell in a required column is an error, and so is a list that covers nothing. A row of
+  empty cells is skipped.
+- A name after `except` has to overlap what comes before it. `Europe except France; Canada` is
+  refused, since its writer probably meant to add Canada.
+- A group has one row, and can't contain itself or share a country's name. Only a title may be
+  named `all` or `all listed`, or have a semicolon or the word `except` in it.
+- Mistakes are reported for the first file that has any.
