@@ -4,44 +4,89 @@ import random
 import server/scenarios { run_command }
 import ./main
 
-const countries: List<Text> = ["A", "B", "C", "D", "E", "F", "G"]
-const languages: List<Text> = ["de", "en", "fr"]
-const media: List<Text> = ["tv", "web"]
-const groups: List<Text> = ["North", "Coast", "Union"]
-
-const groups_csv =
-  "group,members\nUnion,North; C; D; E; F\nNorth,A; B\nCoast,all except A; D; E; F\n"
-
 const days: List<Text> = ["2028-02-27", "2028-02-28", "2028-02-29", "2028-03-01", "2028-03-02"]
 
-fn members(name: Str) -> List<Text> {
-  match name {
-    "North" => ["A", "B"]
-    "Coast" => ["B", "C", "G"]
-    "Union" => ["A", "B", "C", "D", "E", "F"]
-    "all" | "all listed" => countries
-    else => [name]
+// All the names of one kind. Only countries have groups.
+type Lexicon { names: List<Text>, groups: Map<Text, List<Text>> = Map() }
+
+fn numbered(prefix: Str, count: Size) -> Lexicon {
+  Lexicon { names: List.filled_by(count, at => "{prefix}{at}") }
+}
+
+fn Lexicon.members(self, name: Str) -> List<Text> {
+  if name is "all" | "all listed" { return @names }
+  if @groups.get(name) is some(members) { return members }
+  expect @names.has(name)
+  [name]
+}
+
+fn Lexicon.expand(self, list: Str) -> List<Text> {
+  (before, after) = list.cut_text(" except ")
+  included = before.split_text("; ").list().flat_map(name => @members(name))
+  var excepted = List<Text>()
+  if after is some(names) {
+    excepted = names.split_text("; ").list().flat_map(name => @members(name))
+  }
+
+  @names.filter(name => included.has(name) and not excepted.has(name))
+}
+
+fn pick(edit rng: random.Rng, choices: [Text]) -> Text { choices[rng.below(choices.size)] }
+
+fn Lexicon.random_name(self, edit rng: random.Rng) -> Text {
+  pick(edit rng, if @groups.size > 0 and rng.below(2) == 0 { @groups.keys() } else { @names })
+}
+
+// Returns a list that the program has to accept. Half begin with "all", so that they often overlap.
+fn Lexicon.random_list(self, edit rng: random.Rng) -> Text {
+  var list = "all"
+  if rng.below(2) == 0 {
+    list = List.filled_by(1 + rng.below(3), _ => @random_name(edit rng)).join("; ")
+  }
+
+  included = @expand(list)
+  excepted = List
+    .filled_by(rng.below(3), _ => @random_name(edit rng))
+    .filter(name => @members(name).any(member => included.has(member)))
+  if excepted.is_empty() { return list }
+  narrowed = "{list} except {excepted.join("; ")}"
+  if @expand(narrowed).is_empty() { list } else { narrowed }
+}
+
+type World { countries: Lexicon, languages: Lexicon, media: Lexicon, groups_csv: Text }
+
+// A group may be made of earlier ones, and its row may come before theirs.
+fn random_world(edit rng: random.Rng, sizes: (Size, Size, Size)) -> World {
+  var countries = numbered("C", sizes.0), group_rows = List<Text>()
+  for name in ["North", "Coast", "Union", "Rest"] {
+    list = countries.random_list(edit rng)
+    countries.groups[name] = countries.expand(list)
+    group_rows.push("{name},{list}\n")
+  }
+
+  rng.shuffle(edit group_rows)
+  World {
+    countries,
+    languages: numbered("L", sizes.1),
+    media: numbered("M", sizes.2),
+    groups_csv: "group,members\n" + group_rows.join(""),
   }
 }
 
-fn expand(list: Str) -> List<Text> {
-  (included, rest) = list.cut_text(" except ")
-  excepted = (rest else "").split_text("; ").list().flat_map(members)
-  included.split_text("; ").list().flat_map(members).filter(name => not excepted.has(name))
-}
-
 fn days_of(period: Str) -> List<Text> {
+  expect days.has(period[..10]) and days.has(period[14..24])
   days.filter(day => period[..10] <= day[..] <= period[14..24])
 }
 
-// Each right is written like "A de tv 2028-02-27".
-fn combinations(places: [Text], language_list: Str, media_list: Str, period: Str) -> Set<Text> {
-  expect days.has(period[..10]) and days.has(period[14..24])
+// Each right is written like "C1 L0 M2 2028-02-27".
+fn World.rights(self, places: [Text], languages: Str, media: Str, period: Str) -> Set<Text> {
+  in_media = @media.expand(media)
+  on_days = days_of(period)
   var rights = Set<Text>()
-  for place in places {
-    for language in expand(language_list) {
-      for medium in expand(media_list) {
-        for day in days_of(period) { rights.add("{place} {language} {medium} {day}") }
+  for language in @languages.expand(languages) {
+    for place in places {
+      for medium in in_media {
+        for day in on_days { rights.add("{place} {language} {medium} {day}") }
       }
     }
   }
@@ -57,22 +102,17 @@ fn Row.label(self) -> Text {
 
 fn Row.is_grant(self) -> Bool { @kind.ends_with("exclusive") }
 
-fn pick(edit rng: random.Rng, choices: [Str]) -> Text { choices[rng.below(choices.size)] }
-
-fn random_row(edit rng: random.Rng) -> Row {
+fn World.random_row(self, edit rng: random.Rng) -> Row {
   kind = pick(edit rng, ["owned", "owned", "holdback", "exclusive", "nonexclusive"])
   contract = pick(edit rng, ["K1", "K2", "K3"])
   buyer = pick(edit rng, ["Ann", "Bo"])
-  places = pick(edit rng, [
-    "all", "all", "Union", "North; Coast", "Union except Coast", "all except B", "B", "C; D", "G",
-  ])
-  language_list = pick(edit rng, ["de; en; fr", "de; en; fr", "de; fr", "en", "fr"])
-  media_list = pick(edit rng, ["tv; web", "tv; web", "tv", "web"])
+  places = @countries.random_list(edit rng)
+  languages = @languages.random_list(edit rng)
+  media = @media.random_list(edit rng)
   first = rng.below(days.size)
   last = first + rng.below(days.size - first)
-  cells =
-    "{contract},{buyer},{kind},T,{places},{language_list},{media_list},{days[first]},{days[last]}\n"
-  rights = combinations(expand(places), language_list, media_list, "{days[first]} to {days[last]}")
+  cells = "{contract},{buyer},{kind},T,{places},{languages},{media},{days[first]},{days[last]}\n"
+  rights = @rights(@countries.expand(places), languages, media, "{days[first]} to {days[last]}")
   Row { kind, contract, buyer, cells, rights }
 }
 
@@ -108,16 +148,11 @@ type Findings { verdicts: Map<Text, List<Text>> = Map(), conflicts: Set<Text> = 
 
 fn clash_of(a: Str, b: Str, right: Str) -> Text { "{min(a, b)}, {max(a, b)}: {right}" }
 
-fn modeled(rows: [Row], places: [Text]) -> Findings {
+fn World.modeled(self, rows: [Row], places: [Text]) -> Findings {
   var findings = Findings {}
-  for right in combinations(
-    places,
-    languages.join("; "),
-    media.join("; "),
-    "{days[0]} to {days[4]}",
-  ) {
+  for right in @rights(places, "all", "all", "{days[0]} to {days[4]}") {
     (place, some(rest)) = right.cut(' ') else panic("a right has four words")
-    if verdict(rows, members(place).map(country => "{country} {rest}")) is some(found) {
+    if verdict(rows, @countries.members(place).map(country => "{country} {rest}")) is some(found) {
       findings.verdicts[right] = found
     }
   }
@@ -137,11 +172,11 @@ fn modeled(rows: [Row], places: [Text]) -> Findings {
   findings
 }
 
-fn read_report(report: Str) -> Findings {
+fn World.read_report(self, report: Str) -> Findings {
   var findings = Findings {}, places = List<Text>(), scope = List<Str>(), parties = List<Text>()
   for line in report.lines().map(each => each.trim()) {
     if line.strip_prefix("Countries: ") is some(list) {
-      places = expand(list)
+      places = @countries.expand(list)
     } else if line.strip_prefix("Groups: ") is some(list) {
       places = list.split_text("; ").map(name => "{name}")
     } else if line.strip_prefix("Languages: ") is some(lists) {
@@ -150,7 +185,7 @@ fn read_report(report: Str) -> Findings {
       parties = summary.split_text(" overlaps ").map(party => "{party.cut_text(" at ").0}")
     } else if line.strip_prefix("in ") is some(extent) {
       lists = extent.split_text(" | ").list()
-      for right in combinations(expand(lists[0]), lists[1], lists[2], lists[3]) {
+      for right in @rights(@countries.expand(lists[0]), lists[1], lists[2], lists[3]) {
         findings.conflicts.add("{parties.sorted().join(", ")}: {right}")
       }
     } else if line is not "" | "== T ==" | "No owned rights to show." {
@@ -160,7 +195,7 @@ fn read_report(report: Str) -> Findings {
         said += reasons.trim().split_text("; ").map(each => "{each}").sorted()
       }
 
-      for right in combinations(places, scope[0], scope[1], line) {
+      for right in @rights(places, scope[0], scope[1], line) {
         expect not findings.verdicts.has(right)
         findings.verdicts[right] = said
       }
@@ -177,30 +212,49 @@ fn sheet_of(rows: [Row]) -> Text {
 
 fn declared(kind: Str, names: [Text]) -> Text { names.map(name => "{kind},{name}\n").join("") }
 
-test "the report says of each right just what the model does" with scenarios {
-  var rng = random.new(u64(each(0..150)))
-  rows = List.filled_by(1 + rng.below(12), _ => random_row(edit rng))
+// `sizes` has the number of countries, languages and media.
+fn check_random_contracts(seed: Size, sizes: (Size, Size, Size)) {
+  var rng = random.new(u64(seed))
+  world = random_world(edit rng, sizes)
+  rows = List.filled_by(1 + rng.below(12), _ => world.random_row(edit rng))
   names = "kind,name\ntitle,T\n"
-    + declared("country", countries)
-    + declared("language", languages)
-    + declared("medium", media)
+    + declared("country", world.countries.names)
+    + declared("language", world.languages.names)
+    + declared("medium", world.media.names)
   owned = sheet_of(rows.filter(row => row.kind == "owned"))
   grants = sheet_of(rows.filter(row => row.is_grant()))
   holdbacks = sheet_of(rows.filter(row => row.kind == "holdback"))
   files: [(Str, [u8])] = [
     ("names.csv", names),
-    ("groups.csv", groups_csv),
+    ("groups.csv", world.groups_csv),
     ("owned.csv", owned),
     ("grants.csv", grants),
     ("holdbacks.csv", holdbacks),
   ]
 
   scenarios.run(main.main, autostart: false, files: files, () => {
-    for (view, places) in [("country", countries), ("group", groups)] {
+    for (view, places) in [
+      ("country", world.countries.names),
+      ("group", world.countries.groups.keys()),
+    ] {
       outcome = run_command(". --by {view}")
-      expected = modeled(rows, places)
-      expect read_report(outcome.stdout) == expected
+      expected = world.modeled(rows, places)
+      expect world.read_report(outcome.stdout) == expected
       expect outcome.exit_code == if expected.conflicts.is_empty() { 0 } else { 1 }
     }
   })
+}
+
+test "the report says of each right just what the model does" with scenarios {
+  check_random_contracts(each(0..150), (7, 3, 2))
+}
+
+// It takes five names of a kind for the report to write "all listed except".
+test "the report matches the model when languages and media have exceptions" with scenarios {
+  check_random_contracts(each(0..40), (3, 6, 5))
+}
+
+// A set of names takes another word of memory for each 64 of them.
+test "the report matches the model with more than 64 names of a kind" with scenarios {
+  check_random_contracts(each(0..6), each((250, 2, 1), (2, 130, 1), (2, 1, 70)))
 }
