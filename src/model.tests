@@ -4,7 +4,13 @@ import random
 import server/scenarios { run_command }
 import ./main
 
-const days: List<Text> = ["2028-02-27", "2028-02-28", "2028-02-29", "2028-03-01", "2028-03-02"]
+const titles: List<Text> = ["One", "Two", "Three"]
+
+// A contract or an option may name any of these dates.
+const dates: List<Text> = ["2028-02-27", "2028-02-28", "2028-02-29", "2028-03-01", "2028-03-02"]
+
+// The days that are judged. "perpetual" sorts last, and stands for all the later ones.
+const days: List<Text> = dates + ["2028-03-03", "perpetual"]
 
 // All the names of one kind. Only countries have groups.
 type Lexicon { names: List<Text>, groups: Map<Text, List<Text>> = Map() }
@@ -74,8 +80,15 @@ fn random_world(edit rng: random.Rng, sizes: (Size, Size, Size)) -> World {
 }
 
 fn days_of(period: Str) -> List<Text> {
-  expect days.has(period[..10]) and days.has(period[14..24])
-  days.filter(day => period[..10] <= day[..] <= period[14..24])
+  (first, some(last)) = period.cut_text(" to ") else panic("a period has two ends")
+  expect days.has(first) and days.has(last) and first <= last and first != "perpetual"
+  days.filter(day => first <= day[..] <= last)
+}
+
+// Returns a first date and a last day, which may be "perpetual".
+fn random_ends(edit rng: random.Rng) -> (Text, Text) {
+  first = pick(edit rng, dates)
+  (first, pick(edit rng, dates.filter(date => date >= first) + ["perpetual"]))
 }
 
 // Each right is written like "C1 L0 M2 2028-02-27".
@@ -94,26 +107,101 @@ fn World.rights(self, places: [Text], languages: Str, media: Str, period: Str) -
   rights
 }
 
-type Row { kind: Text, contract: Text, buyer: Text, cells: Text, rights: Set<Text> }
+type Row {
+  title: Text,
+  kind: Text,
+  contract: Text,
+  buyer: Text,
+  place: Text,  // Its file and line.
+  cells: Text,
+  rights: Set<Text>,
+}
 
 fn Row.label(self) -> Text {
   if @kind == "holdback" { "{@contract} (holdback)" } else { "{@contract} ({@kind} to {@buyer})" }
 }
 
+fn Row.citation(self) -> Text { "{@label()} at {@place}" }
+
 fn Row.is_grant(self) -> Bool { @kind.ends_with("exclusive") }
 
-fn World.random_row(self, edit rng: random.Rng) -> Row {
-  kind = pick(edit rng, ["owned", "owned", "holdback", "exclusive", "nonexclusive"])
+fn World.random_row(self, edit rng: random.Rng, kinds: [Text], place: Str) -> Row {
+  title = pick(edit rng, titles)
+  kind = pick(edit rng, kinds)
   contract = pick(edit rng, ["K1", "K2", "K3"])
   buyer = pick(edit rng, ["Ann", "Bo"])
   places = @countries.random_list(edit rng)
   languages = @languages.random_list(edit rng)
   media = @media.random_list(edit rng)
-  first = rng.below(days.size)
-  last = first + rng.below(days.size - first)
-  cells = "{contract},{buyer},{kind},T,{places},{languages},{media},{days[first]},{days[last]}\n"
-  rights = @rights(@countries.expand(places), languages, media, "{days[first]} to {days[last]}")
-  Row { kind, contract, buyer, cells, rights }
+  (first, last) = random_ends(edit rng)
+  cells = "{contract},{buyer},{kind},{title},{places},{languages},{media},{first},{last}\n"
+  rights = @rights(@countries.expand(places), languages, media, "{first} to {last}")
+  Row { title, kind, contract, buyer, place, cells, rights }
+}
+
+fn World.random_rows(
+  self,
+  edit rng: random.Rng,
+  file: Str,
+  kinds: [Text],
+  limit: Size,
+) -> List<Row> {
+  List.filled_by(rng.below(limit + 1), at => @random_row(edit rng, kinds, "{file}:{at + 2}"))
+}
+
+// What a command line asks for, and the options that say so.
+type Question {
+  options: Text = "",
+  titles: List<Text> = titles,
+  territories: Text = "all",
+  languages: Text = "all",
+  media: Text = "all",
+  first: Text = dates[0],
+  last: Text = "perpetual",
+}
+
+// Each option is given half of the time.
+fn World.random_question(self, edit rng: random.Rng) -> Question {
+  var asked = Question {}
+  if rng.below(2) == 0 {
+    named = List.filled_by(1 + rng.below(2), _ => pick(edit rng, titles))
+    asked.titles = titles.filter(title => named.has(title))
+    for title in named { asked.options += " --title {title}" }
+  }
+
+  if rng.below(2) == 0 {
+    asked.territories = @countries.random_list(edit rng)
+    asked.options += " --territories '{asked.territories}'"
+  }
+
+  if rng.below(2) == 0 {
+    asked.languages = @languages.random_list(edit rng)
+    asked.options += " --languages '{asked.languages}'"
+  }
+
+  if rng.below(2) == 0 {
+    asked.media = @media.random_list(edit rng)
+    asked.options += " --media '{asked.media}'"
+  }
+
+  (first, last) = random_ends(edit rng)
+  if rng.below(2) == 0 {
+    asked.first = first
+    asked.options += " --from {first}"
+  }
+
+  if rng.below(2) == 0 and last != "perpetual" {
+    asked.last = last
+    asked.options += " --to {last}"
+  }
+
+  asked
+}
+
+fn World.places(self, asked: Question, view: Str) -> List<Text> {
+  countries = @countries.expand(asked.territories)
+  if view == "country" { return countries }
+  @countries.groups.keys().filter(group => @countries.members(group).all(one => countries.has(one)))
 }
 
 fn is_under(rows: [Row], kind: Str, right: Str) -> Bool {
@@ -144,13 +232,15 @@ fn verdict(rows: [Row], rights: [Text]) -> List<Text>? {
   [status] + reasons.keys().sorted()
 }
 
-type Findings { verdicts: Map<Text, List<Text>> = Map(), conflicts: Set<Text> = Set() }
+// What the report says of one title.
+type Findings { title: Text, verdicts: Map<Text, List<Text>> = Map(), conflicts: Set<Text> = Set() }
 
 fn clash_of(a: Str, b: Str, right: Str) -> Text { "{min(a, b)}, {max(a, b)}: {right}" }
 
-fn World.modeled(self, rows: [Row], places: [Text]) -> Findings {
-  var findings = Findings {}
-  for right in @rights(places, "all", "all", "{days[0]} to {days[4]}") {
+fn World.modeled(self, all_rows: [Row], title: Str, places: [Text], asked: Question) -> Findings {
+  rows = all_rows.filter(row => row.title == title)
+  var findings = Findings { title }
+  for right in @rights(places, asked.languages, asked.media, "{asked.first} to {asked.last}") {
     (place, some(rest)) = right.cut(' ') else panic("a right has four words")
     if verdict(rows, @countries.members(place).map(country => "{country} {rest}")) is some(found) {
       findings.verdicts[right] = found
@@ -159,11 +249,14 @@ fn World.modeled(self, rows: [Row], places: [Text]) -> Findings {
 
   for grant in rows.filter(row => row.is_grant()) {
     for right in grant.rights {
-      if not is_under(rows, "owned", right) { findings.conflicts.add("{grant.label()}: {right}") }
+      if not is_under(rows, "owned", right) {
+        findings.conflicts.add("{grant.citation()} grants what isn't owned: {right}")
+      }
+
       for other in rows {
         is_shut_out = other.kind == "exclusive" and other.buyer != grant.buyer
         if other.rights.has(right) and (is_shut_out or other.kind == "holdback") {
-          findings.conflicts.add(clash_of(grant.label(), other.label(), right))
+          findings.conflicts.add(clash_of(grant.citation(), other.citation(), right))
         }
       }
     }
@@ -172,9 +265,19 @@ fn World.modeled(self, rows: [Row], places: [Text]) -> Findings {
   findings
 }
 
-fn World.read_report(self, report: Str) -> Findings {
-  var findings = Findings {}, places = List<Text>(), scope = List<Str>(), parties = List<Text>()
-  for line in report.lines().map(each => each.trim()) {
+fn World.read_report(self, report: Str) -> List<Findings> {
+  sections = report.split_text("== ").list()
+  expect sections[0] == ""
+  sections[1..].map(section => @read_section(section))
+}
+
+fn World.read_section(self, section: Str) -> Findings {
+  (title, some(body)) = section.cut_text(" ==\n") else panic("a section begins with its title")
+  var findings = Findings { title }
+  var places = List<Text>()
+  var scope = List<Str>()
+  var parties = List<Text>()
+  for line in body.lines().map(each => each.trim()) {
     if line.strip_prefix("Countries: ") is some(list) {
       places = @countries.expand(list)
     } else if line.strip_prefix("Groups: ") is some(list) {
@@ -182,20 +285,21 @@ fn World.read_report(self, report: Str) -> Findings {
     } else if line.strip_prefix("Languages: ") is some(lists) {
       scope = lists.split_text(" | Media: ").list()
     } else if line.strip_prefix("CONFLICT: ") is some(summary) {
-      parties = summary.split_text(" overlaps ").map(party => "{party.cut_text(" at ").0}")
+      parties = summary.split_text(" overlaps ").map(party => "{party}")
     } else if line.strip_prefix("in ") is some(extent) {
       lists = extent.split_text(" | ").list()
       for right in @rights(@countries.expand(lists[0]), lists[1], lists[2], lists[3]) {
-        findings.conflicts.add("{parties.sorted().join(", ")}: {right}")
+        is_new = findings.conflicts.add("{parties.sorted().join(", ")}: {right}")
+        expect is_new
       }
-    } else if line is not "" | "== T ==" | "No owned rights to show." {
+    } else if line is not "" | "No owned rights to show." {
       (status, rest) = line[26..].cut_text("  ")
       var said: List<Text> = [status]
       if rest is some(reasons) {
         said += reasons.trim().split_text("; ").map(each => "{each}").sorted()
       }
 
-      for right in @rights(places, scope[0], scope[1], line) {
+      for right in @rights(places, scope[0], scope[1], line[..24].trim()) {
         expect not findings.verdicts.has(right)
         findings.verdicts[right] = said
       }
@@ -216,33 +320,42 @@ fn declared(kind: Str, names: [Text]) -> Text { names.map(name => "{kind},{name}
 fn check_random_contracts(seed: Size, sizes: (Size, Size, Size)) {
   var rng = random.new(u64(seed))
   world = random_world(edit rng, sizes)
-  rows = List.filled_by(1 + rng.below(12), _ => world.random_row(edit rng))
-  names = "kind,name\ntitle,T\n"
+  owned = world.random_rows(edit rng, "owned.csv", ["owned"], 15)
+  grants = world.random_rows(edit rng, "grants.csv", ["exclusive", "nonexclusive"], 12)
+  holdbacks = world.random_rows(edit rng, "holdbacks.csv", ["holdback"], 6)
+  rows = owned + grants + holdbacks
+  names = "kind,name\n"
+    + declared("title", titles)
     + declared("country", world.countries.names)
     + declared("language", world.languages.names)
     + declared("medium", world.media.names)
-  owned = sheet_of(rows.filter(row => row.kind == "owned"))
-  grants = sheet_of(rows.filter(row => row.is_grant()))
-  holdbacks = sheet_of(rows.filter(row => row.kind == "holdback"))
   files: [(Str, [u8])] = [
     ("names.csv", names),
     ("groups.csv", world.groups_csv),
-    ("owned.csv", owned),
-    ("grants.csv", grants),
-    ("holdbacks.csv", holdbacks),
+    ("owned.csv", sheet_of(owned)),
+    ("grants.csv", sheet_of(grants)),
+    ("holdbacks.csv", sheet_of(holdbacks)),
   ]
 
+  questions = [Question {}, world.random_question(edit rng)]
   scenarios.run(main.main, autostart: false, files: files, () => {
-    for (view, places) in [
-      ("country", world.countries.names),
-      ("group", world.countries.groups.keys()),
-    ] {
-      outcome = run_command(". --by {view}")
-      expected = world.modeled(rows, places)
-      expect world.read_report(outcome.stdout) == expected
-      expect outcome.exit_code == if expected.conflicts.is_empty() { 0 } else { 1 }
+    for asked in questions {
+      for view in ["country", "group"] { world.check_answer(rows, asked, view) }
     }
   })
+}
+
+fn World.check_answer(self, rows: [Row], asked: Question, view: Str) {
+  outcome = run_command(". --by {view}{asked.options}")
+  places = @places(asked, view)
+  if places.is_empty() {
+    expect outcome.exit_code == 2 and outcome.stdout == "" and outcome.stderr.contains("no group")
+    return
+  }
+
+  expected = asked.titles.map(title => @modeled(rows, title, places, asked))
+  expect @read_report(outcome.stdout) == expected
+  expect outcome.exit_code == if expected.all(title => title.conflicts.is_empty()) { 0 } else { 1 }
 }
 
 test "the report says of each right just what the model does" with scenarios {
