@@ -3,7 +3,7 @@
 import bitset { BitSet }
 import ./availability { Query, Territory }
 import ./names
-import ./rights { Clause, Period, Right }
+import ./rights { Clause, Contract, Id, Period, Right }
 
 // A grant and a holdback or another grant that can't both be honored, by their positions among the
 // title's clauses.
@@ -12,10 +12,58 @@ pub data Clash { first: Size, second: Size }
 // The rights that a conflict is about.
 pub data Extent { countries: BitSet, languages: BitSet, media: BitSet, period: Period }
 
+pub spec fn is_in(extent: Extent, right: Right) -> Bool {
+  extent.countries.has(right.country)
+    and extent.languages.has(right.language)
+    and extent.media.has(right.medium)
+    and extent.period.first <= right.day <= extent.period.last
+}
+
+pub spec fn is_grant(contract: Contract) -> Bool { contract.kind is :exclusive | :nonexclusive }
+
+// A holdback rules out every grant of a right, and an exclusive grant those to other buyers.
+pub spec fn rules_out(promise: Contract, grant: Contract) -> Bool {
+  is_grant(grant) and match promise.kind {
+    :holdback => true
+    :exclusive => names.key(promise.buyer) != names.key(grant.buyer)
+    :owned | :nonexclusive => false
+  }
+}
+
+pub spec fn share_a_right(a: Clause, b: Clause) -> Bool {
+  any right: Right { rights.covers(a, right) and rights.covers(b, right) }
+}
+
+pub spec fn contradict(a: Clause, b: Clause) -> Bool {
+  opaque
+  (rules_out(a.contract, b.contract) or rules_out(b.contract, a.contract)) and share_a_right(a, b)
+}
+
+// Each clause that contradicts `first`, comes after it and comes before `end`, has been found.
+pub spec fn has_clashes_of(found: [Clash], clauses: [Clause], first: Size, end: Size) -> Bool {
+  every second in first + 1..end {
+    if second < clauses.size and contradict(clauses[first], clauses[second]) {
+      any clash in found { clash.first == first and clash.second == second }
+    }
+  }
+}
+
 pub fn clashes(clauses: [Clause]) -> List<Clash> {
+  claim every clash in result {
+    clash.first < clash.second < clauses.size
+      and contradict(clauses[clash.first], clauses[clash.second])
+  }
+
+  claim every first in 0..clauses.size { has_clashes_of(result, clauses, first, clauses.size) }
+
   var found = List<Clash>()
   for first in 0..clauses.size {
+    invariant every done in 0..first { has_clashes_of(found, clauses, done, clauses.size) }
+
     for second in first + 1..clauses.size {
+      invariant every done in 0..first { has_clashes_of(found, clauses, done, clauses.size) }
+      invariant has_clashes_of(found, clauses, first, second)
+
       if is_clash(clauses[first], clauses[second]) { found.push(Clash { first, second }) }
     }
   }
@@ -24,6 +72,8 @@ pub fn clashes(clauses: [Clause]) -> List<Clash> {
 }
 
 fn is_clash(a: Clause, b: Clause) -> Bool {
+  claim result == contradict(a, b)
+
   match (a.contract.kind, b.contract.kind) {
     (:owned, _) | (_, :owned) | (:holdback, :holdback) | (:nonexclusive, :nonexclusive) => false
     (:holdback, _) | (_, :holdback) => overlaps(a, b)
@@ -32,8 +82,17 @@ fn is_clash(a: Clause, b: Clause) -> Bool {
 }
 
 fn overlaps(a: Clause, b: Clause) -> Bool {
-  claim every right: Right {
-    if rights.covers(a, right) and rights.covers(b, right) { result }
+  claim result == share_a_right(a, b)
+
+  // Any names that they have in common make such a right, on the later of their first days.
+  spec day = max(a.period.first, b.period.first)
+  prove every country: Id {
+    every language: Id {
+      every medium: Id {
+        right = Right { country, language, medium, day }
+        if rights.covers(a, right) and rights.covers(b, right) { share_a_right(a, b) }
+      }
+    }
   }
 
   a.period.first <= b.period.last
@@ -45,6 +104,9 @@ fn overlaps(a: Clause, b: Clause) -> Bool {
 
 pub fn overlap(a: Clause, b: Clause) -> Extent {
   require overlaps(a, b)
+  claim every right: Right {
+    is_in(result, right) == (rights.covers(a, right) and rights.covers(b, right))
+  }
 
   Extent {
     countries: intersection(a.countries, b.countries),

@@ -16,6 +16,17 @@ test "which kinds of contract clash, when they share a single day" {
   expect not is_clash(earlier, clause(b, "B", 6, 9, buyer: "Bo"))
 }
 
+test "grants that differ in country, language or medium don't clash" {
+  clauses = [
+    clause(:exclusive, "A", 0, 9, [0, 200], [70], [3], buyer: "Ann"),
+    clause(:exclusive, "B", 0, 9, [8, 136], [70], [3], buyer: "Bo"),
+    clause(:exclusive, "C", 0, 9, [200], [6], [3], buyer: "Bo"),
+    clause(:exclusive, "D", 0, 9, [200], [70], [67], buyer: "Bo"),
+    clause(:exclusive, "E", 0, 9, [200], [70], [3], buyer: "Bo"),
+  ]
+  expect clashes(clauses) == [Clash { first: 0, second: 4 }]
+}
+
 test "a buyer doesn't shut itself out" {
   renewed = [
     clause(:exclusive, "A", 0, 5, buyer: "Kino"),
