@@ -53,6 +53,10 @@ pub spec fn is_true(
     rights.is_under(clauses, :owned, Right { country, language, medium, day })
   }
 
+  all_owned = every country in countries {
+    rights.is_under(clauses, :owned, Right { country, language, medium, day })
+  }
+
   has_right_status = match standing.status {
     :available => all_exclusive
     :nonexclusive_only => all_sellable and not all_exclusive
@@ -61,7 +65,7 @@ pub spec fn is_true(
     :unowned => not any_owned
   }
 
-  has_right_status and every contract: Contract {
+  has_right_status and standing.is_wholly_owned == all_owned and every contract: Contract {
     standing.blockers.has(contract) == any country in countries {
       rights.is_in_the_way(clauses, contract, Right { country, language, medium, day })
     }

@@ -62,7 +62,9 @@ pub spec fn are_blockers(
 
 pub spec fn is_standing(standing: Standing, clauses: [Clause], stacks: [Stack], day: Day) -> Bool {
   opaque
+  all_owned = every stack in stacks { binds(clauses, stack, :owned, day) }
   is_status(standing.status, clauses, stacks, day)
+    and standing.is_wholly_owned == all_owned
     and are_blockers(standing.blockers, clauses, stacks, day)
 }
 
