@@ -1,9 +1,12 @@
 // Finds the contracts of a title that contradict each other.
 
+part conflicts_proof
+
 import bitset { BitSet }
-import ./availability { Query, Territory }
+import ./availability { ByLanguage, ByMedium, Part, Query, Territory }
 import ./names
 import ./rights { Clause, Contract, Id, Period, Right }
+import ./timeline { Window }
 
 // A grant and a holdback or another grant that can't both be honored, by their positions among the
 // title's clauses.
@@ -127,18 +130,55 @@ fn intersection(take a: BitSet, b: BitSet) -> BitSet {
 // Rights that were granted without being owned. `grant` is a position among the title's clauses.
 pub data Overreach { grant: Size, extent: Extent }
 
+pub spec fn is_overreach(clauses: [Clause], grant: Size, right: Right) -> Bool {
+  grant < clauses.size
+    and is_grant(clauses[grant].contract)
+    and rights.covers(clauses[grant], right)
+    and not rights.is_under(clauses, :owned, right)
+}
+
+pub spec fn is_flagged(found: [Overreach], grant: Size, right: Right) -> Bool {
+  any overreach in found { overreach.grant == grant and is_in(overreach.extent, right) }
+}
+
 pub fn overreaches(clauses: [Clause]) -> List<Overreach> {
+  claim every grant: Size {
+    every right: Right {
+      is_flagged(result, grant, right) == is_overreach(clauses, grant, right)
+    }
+  }
+
   owned = clauses.filter(clause => clause.contract.kind is :owned)
+  prove every right: Right {
+    rights.is_under(owned, :owned, right) == rights.is_under(clauses, :owned, right)
+  }
+
   var found = List<Overreach>()
   for grant, clause in clauses {
+    invariant every at: Size {
+      every right: Right {
+        is_flagged(found, at, right) == (at < grant and is_overreach(clauses, at, right))
+      }
+    }
+
     if clause.contract.kind is :owned | :holdback { continue }
-    for extent in unowned_parts(owned, clause) { found.push(Overreach { grant, extent }) }
+    parts = unowned_parts(owned, clause)
+    more = parts.map(extent => Overreach { grant, extent })
+    prove every at: Size {
+      every right: Right {
+        is_flagged(more, at, right) == (at == grant and is_in_any(parts, right))
+      }
+    }
+
+    found.append(more)
   }
 
   found
 }
 
 fn unowned_parts(owned: [Clause], grant: Clause) -> List<Extent> {
+  claim every right: Right { is_in_any(result, right) == is_beyond(owned, grant, right) }
+
   granted_countries = grant.countries.list()
   query = Query {
     territories: granted_countries.map(id => Territory { countries: [id] }),
@@ -147,22 +187,92 @@ fn unowned_parts(owned: [Clause], grant: Clause) -> List<Extent> {
     period: grant.period,
   }
 
-  var parts = List<Extent>()
-  for territories in availability.by_territory(owned, query) {
-    for languages in territories.answer {
-      for media in languages.answer {
-        for window in media.answer {
-          if window.standing.is_wholly_owned { continue }
-          parts.push(Extent {
-            countries: BitSet.of(territories.ids.map(at => granted_countries[at])),
-            languages: BitSet.of(languages.ids),
-            media: BitSet.of(media.ids),
-            period: window.period,
-          })
+  answers = availability.by_territory(owned, query)
+  prove every part in answers {
+    every at in part.ids {
+      every right: Right {
+        if right.country == granted_countries[at] {
+          shows_gap(part.answer, right) == is_beyond(owned, grant, right)
         }
       }
     }
+  } by {
+    shown_gap_is_unowned(part.answer, owned, query, right)
+  }
+
+  var parts = List<Extent>()
+  for done, part in answers {
+    invariant every right: Right {
+      is_in_any(parts, right)
+        == (is_beyond(owned, grant, right) and any earlier in answers[..done] {
+          any at in earlier.ids { granted_countries[at] == right.country }
+        })
+    }
+
+    countries = BitSet.of(part.ids.map(at => granted_countries[at]))
+    prove every id: Id {
+      countries.has(id) == any at in part.ids { granted_countries[at] == id }
+    }
+
+    parts.append(gaps(countries, part.answer))
   }
 
   parts
+}
+
+// Returns the windows in which these countries aren't owned.
+fn gaps(countries: BitSet, answer: ByLanguage) -> List<Extent> {
+  claim every right: Right {
+    is_in_any(result, right) == (countries.has(right.country) and shows_gap(answer, right))
+  }
+
+  var found = List<Extent>()
+  for done, languages in answer {
+    invariant every right: Right {
+      is_in_any(found, right) == (countries.has(right.country) and shows_gap(answer[..done], right))
+    }
+
+    found.append(gaps_by_medium(countries, BitSet.of(languages.ids), languages.answer))
+  }
+
+  found
+}
+
+fn gaps_by_medium(countries: BitSet, languages: BitSet, answer: ByMedium) -> List<Extent> {
+  claim every right: Right {
+    is_in_any(result, right)
+      == (countries.has(right.country)
+        and languages.has(right.language)
+        and shows_medium_gap(answer, right))
+  }
+
+  var found = List<Extent>()
+  for done, media in answer {
+    invariant every right: Right {
+      is_in_any(found, right)
+        == (countries.has(right.country)
+          and languages.has(right.language)
+          and shows_medium_gap(answer[..done], right))
+    }
+
+    unowned = media.answer.filter(window => not window.standing.is_wholly_owned)
+    more = unowned.map(window => Extent {
+      countries,
+      languages,
+      media: BitSet.of(media.ids),
+      period: window.period,
+    })
+
+    prove every right: Right {
+      is_in_any(more, right)
+        == (countries.has(right.country)
+          and languages.has(right.language)
+          and media.ids.has(right.medium)
+          and is_gap(media.answer, right.day))
+    }
+
+    found.append(more)
+  }
+
+  found
 }

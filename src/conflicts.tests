@@ -35,6 +35,19 @@ test "a buyer doesn't shut itself out" {
   expect clashes(renewed).is_empty()
 }
 
+test "a grant is flagged for just the corner that isn't owned" {
+  found = overreaches([
+    clause(:owned, "A", 0, 9, [3], [1, 70], [0, 1]),
+    clause(:owned, "B", 0, 9, [200], [1], [0, 1]),
+    clause(:owned, "C", 0, 9, [200], [70], [0]),
+    clause(:exclusive, "G", 2, 5, [3, 200], [1, 70], [0, 1]),
+  ])
+  [Overreach { grant: 3, extent }] = found else panic("one part of the grant isn't owned")
+  expect (extent.countries.list(), extent.languages.list(), extent.media.list())
+    == ([200], [70], [1])
+  expect extent.period == Period { first: 2, last: 5 }
+}
+
 test "a grant may span several acquisitions, but not a gap between them" {
   found = overreaches([
     clause(:owned, "A", 0, 3),
