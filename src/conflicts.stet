@@ -14,6 +14,7 @@ pub data Clash { first: Size, second: Size }
 
 // The rights that a conflict is about.
 pub data Extent { countries: BitSet, languages: BitSet, media: BitSet, period: Period }
+  where not countries.is_empty() and not languages.is_empty() and not media.is_empty()
 
 pub spec fn is_in(extent: Extent, right: Right) -> Bool {
   extent.countries.has(right.country)
@@ -42,6 +43,27 @@ pub spec fn contradict(a: Clause, b: Clause) -> Bool {
   (rules_out(a.contract, b.contract) or rules_out(b.contract, a.contract)) and share_a_right(a, b)
 }
 
+// Every buyer can have what it was promised, and no promise to anyone else is broken.
+pub spec fn can_be_honored(clauses: [Clause]) -> Bool {
+  every grant in clauses {
+    every right: Right {
+      if is_grant(grant.contract) and rights.covers(grant, right) {
+        can_deliver(clauses, grant.contract.buyer, right)
+      }
+    }
+  }
+}
+
+pub spec fn can_deliver(clauses: [Clause], buyer: Str, right: Right) -> Bool {
+  rights.is_under(clauses, :owned, right)
+    and not rights.is_under(clauses, :holdback, right)
+    and every other in clauses {
+      if other.contract.kind is :exclusive and rights.covers(other, right) {
+        names.key(other.contract.buyer) == names.key(buyer)
+      }
+    }
+}
+
 // Each clause that contradicts `first`, comes after it and comes before `end`, has been found.
 pub spec fn has_clashes_of(found: [Clash], clauses: [Clause], first: Size, end: Size) -> Bool {
   every second in first + 1..end {
@@ -51,13 +73,30 @@ pub spec fn has_clashes_of(found: [Clash], clauses: [Clause], first: Size, end: 
   }
 }
 
-pub fn clashes(clauses: [Clause]) -> List<Clash> {
-  claim every clash in result {
+pub spec fn are_clashes(found: [Clash], clauses: [Clause]) -> Bool {
+  (every clash in found {
     clash.first < clash.second < clauses.size
       and contradict(clauses[clash.first], clauses[clash.second])
+  }) and every first in 0..clauses.size { has_clashes_of(found, clauses, first, clauses.size) }
+}
+
+pub data Conflicts { clashes: List<Clash>, overreaches: List<Overreach> }
+
+pub fn find(clauses: [Clause]) -> Conflicts {
+  claim (result.clashes.size + result.overreaches.size == 0) == can_be_honored(clauses)
+  claim are_clashes(result.clashes, clauses) and are_overreaches(result.overreaches, clauses)
+
+  found = Conflicts { clashes: clashes(clauses), overreaches: overreaches(clauses) }
+  proof if found.clashes.first() is some(clash) { clash_breaks_a_promise(clauses, clash) }
+  proof if found.overreaches.first() is some(overreach) {
+    overreach_breaks_a_promise(clauses, overreach)
   }
 
-  claim every first in 0..clauses.size { has_clashes_of(result, clauses, first, clauses.size) }
+  found
+}
+
+fn clashes(clauses: [Clause]) -> List<Clash> {
+  claim are_clashes(result, clauses)
 
   var found = List<Clash>()
   for first in 0..clauses.size {
@@ -141,12 +180,16 @@ pub spec fn is_flagged(found: [Overreach], grant: Size, right: Right) -> Bool {
   any overreach in found { overreach.grant == grant and is_in(overreach.extent, right) }
 }
 
-pub fn overreaches(clauses: [Clause]) -> List<Overreach> {
-  claim every grant: Size {
+pub spec fn are_overreaches(found: [Overreach], clauses: [Clause]) -> Bool {
+  every grant: Size {
     every right: Right {
-      is_flagged(result, grant, right) == is_overreach(clauses, grant, right)
+      is_flagged(found, grant, right) == is_overreach(clauses, grant, right)
     }
   }
+}
+
+fn overreaches(clauses: [Clause]) -> List<Overreach> {
+  claim are_overreaches(result, clauses)
 
   owned = clauses.filter(clause => clause.contract.kind is :owned)
   prove every right: Right {

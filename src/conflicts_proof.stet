@@ -83,3 +83,26 @@ proof fn shown_gap_is_unowned(
     gap_is_unowned(media.answer, owned, query.period, right)
   }
 }
+
+proof fn clash_breaks_a_promise(clauses: [Clause], clash: Clash) {
+  require clash.first < clash.second < clauses.size
+  require contradict(clauses[clash.first], clauses[clash.second])
+  claim not can_be_honored(clauses)
+}
+
+proof fn overreach_breaks_a_promise(clauses: [Clause], overreach: Overreach) {
+  require every right: Right {
+    if is_in(overreach.extent, right) { is_overreach(clauses, overreach.grant, right) }
+  }
+
+  claim not can_be_honored(clauses)
+
+  prove every country: Id {
+    every language: Id {
+      every medium: Id {
+        right = Right { country, language, medium, day: overreach.extent.period.first }
+        if is_in(overreach.extent, right) { not can_be_honored(clauses) }
+      }
+    }
+  }
+}

@@ -15,6 +15,8 @@ pub data Section { text: Text, conflict_count: Size }
 
 // A title's conflicts are all shown, whichever of its rights were asked for.
 pub fn of_title(known: Vocabulary, title: Id, clauses: [Clause], asked: Request) -> Section {
+  claim (result.conflict_count == 0) == conflicts.can_be_honored(clauses)
+
   flags = conflict_flags(known, clauses)
   text = line(0, "== {known.titles.singles[title]} ==")
     + flags.join("")
@@ -23,13 +25,16 @@ pub fn of_title(known: Vocabulary, title: Id, clauses: [Clause], asked: Request)
 }
 
 fn conflict_flags(known: Vocabulary, clauses: [Clause]) -> List<Text> {
-  clashes = conflicts.clashes(clauses).map(clash => {
+  claim result.is_empty() == conflicts.can_be_honored(clauses)
+
+  found = conflicts.find(clauses)
+  clashes = found.clashes.map(clash => {
     first = clauses[clash.first]
     second = clauses[clash.second]
     flag(known, "{cite(first)} overlaps {cite(second)}", conflicts.overlap(first, second))
   })
 
-  overreaches = conflicts.overreaches(clauses).map(overreach => {
+  overreaches = found.overreaches.map(overreach => {
     flag(known, "{cite(clauses[overreach.grant])} grants what isn't owned", overreach.extent)
   })
 
