@@ -25,20 +25,75 @@ pub type Names {
   pub readonly groups: List<Group> = [],
   meanings: Map<Text, Meaning> = Map(),
 }
+  // Each name is found by its key, so no two have the same one.
+  claim every id, name in @singles {
+    @meanings.get(key(name)) is some(:single(found)) and found == id
+  }
+  claim every at, group in @groups {
+    @meanings.get(key(group.name)) is some(:group(found)) and found == at
+  }
+  claim every name_key, meaning in @meanings {
+    match meaning {
+      :single(id) => id < @singles.size and key(@singles[id]) == name_key
+      :group(at) => at < @groups.size and key(@groups[at].name) == name_key
+    }
+  }
+
+// The name is "all", or has been declared.
+pub spec fn Names.knows(self, name: Str) -> Bool {
+  means_all(key(name))
+    or (any single in @singles { key(single) == key(name) })
+    or any group in @groups { key(group.name) == key(name) }
+}
+
+// The name is that of `id`, or of a group that has it, or is "all".
+pub spec fn Names.includes(self, name: Str, id: Id) -> Bool {
+  if means_all(key(name)) { return id < @singles.size }
+  (id < @singles.size and key(@singles[id]) == key(name))
+    or any group in @groups { key(group.name) == key(name) and group.members.has(id) }
+}
+
+pub spec fn Names.any_includes(self, names: [Text], id: Id) -> Bool {
+  any name in names { @includes(name, id) }
+}
+
+pub spec fn Names.is_listed(self, list: NameList, id: Id) -> Bool {
+  @any_includes(list.included, id) and not @any_includes(list.excepted, id)
+}
+
+// Its names are known, each exception takes something away, and something is left.
+pub spec fn Names.accepts(self, list: NameList) -> Bool {
+  (every name in list.included { @knows(name) })
+    and (every name in list.excepted {
+      @knows(name) and any id: Id { @includes(name, id) and @any_includes(list.included, id) }
+    })
+    and any id: Id { @is_listed(list, id) }
+}
 
 pub fn Names.new(kind: NameKind) -> Names { Names { kind } }
 
 pub fn Names.add(edit self, name: Str) {
-  @define(name, :single(@singles.size))
-  @singles.push(tidy(name))
+  claim if succeeds { @singles == old @singles + [tidy(name)] }
+  claim identical(@groups, old @groups)
+
+  spelling = tidy(name)
+  @meanings[@unused_key(spelling)] = :single(@singles.size)
+  @singles.push(spelling)
 }
 
 pub fn Names.add_group(edit self, name: Str, take members: BitSet) {
-  @define(name, :group(@groups.size))
-  @groups.push(Group { name: tidy(name), members })
+  claim if succeeds {
+    identical(@groups, old @groups + [Group { name: tidy(name), members: old members }])
+  }
+
+  claim @singles == old @singles
+
+  spelling = tidy(name)
+  @meanings[@unused_key(spelling)] = :group(@groups.size)
+  @groups.push(Group { name: spelling, members })
 }
 
-fn Names.define(edit self, name: Str, meaning: Meaning) {
+fn Names.unused_key(self, name: Str) -> Text {
   name_key = key(name)
   if name_key.is_empty() { fail Mistake { message: "the name is empty" } }
 
@@ -50,7 +105,7 @@ fn Names.define(edit self, name: Str, meaning: Meaning) {
   }
 
   if @meanings.has(name_key) { fail Mistake { message: "\"{name}\" is already defined" } }
-  @meanings[name_key] = meaning
+  name_key
 }
 
 fn is_reserved(name_key: Str) -> Bool {
@@ -60,6 +115,11 @@ fn is_reserved(name_key: Str) -> Bool {
 fn means_all(name_key: Str) -> Bool { name_key is "all" | "all listed" }
 
 pub fn Names.id(self, name: Str) -> Id {
+  claim succeeds == any single in @singles { key(single) == key(name) }
+  claim if succeeds {
+    result < @singles.size and key(@singles[result]) == key(name)
+  }
+
   some(:single(id)) = @meanings.get(key(name)) else fail @unknown(name)
   id
 }
@@ -71,6 +131,11 @@ fn Names.unknown(self, name: Str) -> Mistake {
 pub fn Names.everything(self) -> BitSet { BitSet.new().complement(@singles.size) }
 
 fn Names.members(self, name: Str) -> BitSet {
+  claim succeeds == @knows(name)
+  claim if succeeds {
+    every id: Id { result.has(id) == @includes(name, id) }
+  }
+
   name_key = key(name)
   if means_all(name_key) { return @everything() }
   match @meanings.get(name_key) {
@@ -82,12 +147,34 @@ fn Names.members(self, name: Str) -> BitSet {
 
 // Returns what a list stands for, which is never nothing.
 pub fn Names.select(self, text: Str) -> BitSet {
+  claim if parse_list(text) returns list {
+    succeeds == @accepts(list)
+      and if succeeds {
+        every id: Id { result.has(id) == @is_listed(list, id) }
+      }
+  } else {
+    fails
+  }
+
   list = parse_list(text)
   var included = BitSet.new()
-  for name in list.included { included.add_all(@members(name)) }
+  for done, name in list.included {
+    invariant every earlier in list.included[..done] { @knows(earlier) }
+    invariant every id: Id { included.has(id) == @any_includes(list.included[..done], id) }
+
+    included.add_all(@members(name))
+  }
 
   var left = included
-  for name in list.excepted {
+  for done, name in list.excepted {
+    invariant every earlier in list.excepted[..done] {
+      @knows(earlier) and any id: Id { @includes(earlier, id) and @any_includes(list.included, id) }
+    }
+
+    invariant every id: Id {
+      left.has(id) == (included.has(id) and not @any_includes(list.excepted[..done], id))
+    }
+
     members = @members(name)
 
     // Whoever writes "Europe except FR; US" probably meant to add the US, so don't guess.
