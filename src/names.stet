@@ -20,7 +20,7 @@ type Meaning = single(Id) | group(Size)
 
 // All the names of one kind, in the order that they were declared.
 pub type Names {
-  kind: NameKind,
+  pub readonly kind: NameKind,
   pub readonly singles: List<Text> = [],
   pub readonly groups: List<Group> = [],
   meanings: Map<Text, Meaning> = Map(),
@@ -38,6 +38,7 @@ pub type Names {
       :group(at) => at < @groups.size and key(@groups[at].name) == name_key
     }
   }
+  claim @kind is :title or every name_key, _ in @meanings { not means_all(name_key) }
 
 // The name is "all", or has been declared.
 pub spec fn Names.knows(self, name: Str) -> Bool {
@@ -48,6 +49,7 @@ pub spec fn Names.knows(self, name: Str) -> Bool {
 
 // The name is that of `id`, or of a group that has it, or is "all".
 pub spec fn Names.includes(self, name: Str, id: Id) -> Bool {
+  opaque
   if means_all(key(name)) { return id < @singles.size }
   (id < @singles.size and key(@singles[id]) == key(name))
     or any group in @groups { key(group.name) == key(name) and group.members.has(id) }
@@ -112,7 +114,10 @@ fn is_reserved(name_key: Str) -> Bool {
   means_all(name_key) or name_key.has(';') or name_key.words().has("except")
 }
 
-fn means_all(name_key: Str) -> Bool { name_key is "all" | "all listed" }
+// How the report writes "all", which would seem to offer names that names.csv doesn't have.
+pub const all_listed = "all listed"
+
+fn means_all(name_key: Str) -> Bool { name_key == "all" or name_key == key(all_listed) }
 
 pub fn Names.id(self, name: Str) -> Id {
   claim succeeds == any single in @singles { key(single) == key(name) }
@@ -191,6 +196,11 @@ pub fn Names.select(self, text: Str) -> BitSet {
 
 pub data NameList { included: List<Text>, excepted: List<Text> }
 
+pub fn NameList.text(self) -> Text {
+  if @excepted.is_empty() { return @included.join("; ") }
+  "{@included.join("; ")} except {@excepted.join("; ")}"
+}
+
 pub fn parse_list(text: Str) -> NameList {
   spaced = tidy(text.replace(";", " ; "))
   words = spaced.words().list()
@@ -226,3 +236,17 @@ pub fn tidy(text: Str) -> Text {
 
 // Two spellings of a name have the same key if they differ only in case or spacing.
 pub fn key(name: Str) -> Text { unicode.name_key(tidy(name)) }
+
+// In a list, each declared name stands for what it was declared as, and for nothing else.
+pub proof fn names_are_unambiguous(known: Names) {
+  require known.kind is not :title
+  claim every at, single in known.singles {
+    every id: Id { known.includes(single, id) == (id == at) }
+  }
+
+  claim every group in known.groups {
+    every id: Id { known.includes(group.name, id) == group.members.has(id) }
+  }
+
+  claim every id: Id { known.includes(all_listed, id) == (id < known.singles.size) }
+}
