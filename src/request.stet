@@ -4,8 +4,8 @@ import bitset { BitSet }
 import cli
 import time
 import ./availability { Query, Territory }
-import ./names { Mistake, Names }
-import ./rights { Id, Period }
+import ./names { Group, Mistake, Names }
+import ./rights { Day, Id, Period }
 import ./vocabulary { Vocabulary }
 
 // Reports which rights are still for sale, and which contracts block the rest.
@@ -35,13 +35,88 @@ pub type View = country | group
 
 pub data Request { titles: List<Id>, view: View, query: Query }
 
-pub fn resolve(options: Options, known: Vocabulary) -> Request {
-  titles = if options.titles.is_empty() {
-    known.titles.everything()
-  } else {
-    BitSet.of(options.titles.map(title => known.titles.id(title)))
+// An option that's left out stands for all the names of its kind.
+pub spec fn is_chosen(known: Names, option: Text?, id: Id) -> Bool {
+  opaque
+  some(text) = option else return id < known.singles.size
+  names.parse_list(text) returns list and known.is_listed(list, id)
+}
+
+pub spec fn is_title_chosen(known: Names, titles: [Text], id: Id) -> Bool {
+  id < known.singles.size
+    and (titles.size == 0
+      or any title in titles { names.key(title) == names.key(known.singles[id]) })
+}
+
+// Each chosen country is a territory by itself, and there are no others.
+pub spec fn are_countries(territories: [Territory], known: Names, option: Text?) -> Bool {
+  (every territory in territories {
+    territory.countries.size == 1 and is_chosen(known, option, territory.countries[0])
+  })
+    and every id: Id {
+      if is_chosen(known, option, id) {
+        any territory in territories { territory.countries[0] == id }
+      }
+    }
+}
+
+pub spec fn is_whole_group(territory: Territory, group: Group) -> Bool {
+  territory.name == group.name
+    and every id: Id { territory.countries.has(id) == group.members.has(id) }
+}
+
+pub spec fn is_group_chosen(known: Names, option: Text?, group: Group) -> Bool {
+  every id: Id {
+    if group.members.has(id) { is_chosen(known, option, id) }
+  }
+}
+
+// Each group whose countries were all chosen is a territory, and there are no others.
+pub spec fn are_groups(territories: [Territory], known: Names, option: Text?) -> Bool {
+  (every territory in territories {
+    any group in known.groups {
+      is_group_chosen(known, option, group) and is_whole_group(territory, group)
+    }
+  })
+    and every group in known.groups {
+      if is_group_chosen(known, option, group) {
+        any territory in territories { is_whole_group(territory, group) }
+      }
+    }
+}
+
+pub spec fn is_between(from: time.Date?, to: time.Date?, day: Day) -> Bool {
+  (if from is some(first) { first.day_number() <= day })
+    and if to is some(last) { day <= last.day_number() }
+}
+
+pub spec fn is_asked(asked: Request, options: Options, known: Vocabulary) -> Bool {
+  query = asked.query
+  has_territories = match options.view {
+    :country => are_countries(query.territories, known.countries, options.territories)
+    :group => are_groups(query.territories, known.countries, options.territories)
   }
 
+  asked.view == options.view
+    and has_territories
+    and (every id: Id {
+      asked.titles.has(id) == is_title_chosen(known.titles, options.titles, id)
+    })
+    and (every id: Id {
+      query.languages.has(id) == is_chosen(known.languages, options.languages, id)
+    })
+    and (every id: Id {
+      query.media.has(id) == is_chosen(known.media, options.media, id)
+    })
+    and every day: Day {
+      (query.period.first <= day <= query.period.last) == is_between(options.from, options.to, day)
+    }
+}
+
+pub fn resolve(options: Options, known: Vocabulary) -> Request {
+  claim if succeeds { is_asked(result, options, known) }
+
+  titles = chosen_titles(known.titles, options.titles)
   countries = chosen(known.countries, options.territories)
   query = Query {
     territories: match options.view {
@@ -56,7 +131,23 @@ pub fn resolve(options: Options, known: Vocabulary) -> Request {
   Request { titles: titles.list(), view: options.view, query }
 }
 
+fn chosen_titles(known: Names, titles: [Text]) -> BitSet {
+  claim if succeeds {
+    every id: Id { result.has(id) == is_title_chosen(known, titles, id) }
+  }
+
+  if titles.is_empty() {
+    known.everything()
+  } else {
+    BitSet.of(titles.map(title => known.id(title)))
+  }
+}
+
 fn chosen(known: Names, list: Text?) -> BitSet {
+  claim if succeeds {
+    every id: Id { result.has(id) == is_chosen(known, list, id) }
+  }
+
   if list is some(text) { known.select(text) } else { known.everything() }
 }
 
