@@ -4,7 +4,7 @@ import bitset { BitSet }
 import csv
 import time
 import ./names { Mistake, Names }
-import ./rights { Clause, Contract, Day, Kind, Period }
+import ./rights { Clause, Contract, Day, Id, Kind, Period }
 import ./sheet { File, cell }
 import ./vocabulary { Vocabulary }
 
@@ -18,6 +18,8 @@ const clause_columns: List<Str> = [
 ]
 
 pub fn parse(sources: Sources) -> Catalog {
+  claim if succeeds { sheet.each_row never failed }
+
   known = vocabulary.parse(sources.names, sources.groups)
   clauses_by_title = List.filled(known.titles.singles.size, List<Clause>())
   var catalog = Catalog { known, clauses_by_title }
@@ -31,7 +33,50 @@ pub fn parse(sources: Sources) -> Catalog {
   catalog
 }
 
+spec fn is_cell(set: BitSet, row: csv.Reader, column: Str, known: Names) -> Bool {
+  required(row, column) returns text
+    and names.parse_list(text) returns list
+    and known.accepts(list)
+    and every id: Id { set.has(id) == known.is_listed(list, id) }
+}
+
+spec fn is_date(day: Day, text: Str) -> Bool {
+  time.Date.parse(text) is some(date) and date.day_number() == day
+}
+
+spec fn is_read_from(clause: Clause, row: csv.Reader, known: Vocabulary) -> Bool {
+  is_cell(clause.countries, row, "territories", known.countries)
+    and is_cell(clause.languages, row, "languages", known.languages)
+    and is_cell(clause.media, row, "media", known.media)
+    and required(row, "start") returns start
+    and required(row, "end") returns end
+    and is_date(clause.period.first, start)
+    and if end.equals_no_case_ascii("perpetual") {
+      clause.period.last == rights.last_day
+    } else {
+      is_date(clause.period.last, end)
+    }
+}
+
 fn Catalog.add(edit self, row: csv.Reader, kind: Kind, buyer: Str = "") {
+  // The row becomes one more clause of its own title, and no clause is lost.
+  claim if succeeds {
+    title = @known.titles.id(required(row, "title"))
+    @clauses_by_title.size == (old @clauses_by_title).size
+      and title < @clauses_by_title.size
+      and every at, clauses in @clauses_by_title {
+        before = (old @clauses_by_title)[at]
+        if at == title {
+          clauses.size == before.size + 1
+            and identical(clauses[..before.size], before[..])
+            and is_read_from(clauses[before.size], row, @known)
+            and clauses[before.size].contract.kind == kind
+        } else {
+          identical(clauses, before)
+        }
+      }
+  }
+
   title = @known.titles.id(required(row, "title"))
   @clauses_by_title[title].push(Clause {
     contract: Contract { kind, name: required(row, "contract"), buyer },

@@ -42,6 +42,13 @@ fn run(options: Options) -> u8 {
 }
 
 fn main() -> u8 {
+  // Nothing is reported unless every file was read, and the files and options have no mistake.
+  claim before io.with_stdout(_) {
+    catalog.parse returned _ and request.resolve returned _ and io.read_text never failed
+  }
+
+  claim never uses Stdout except [io.with_stdout, cli.read, cli.report]
+
   options = cli.read<Options>("avails", reject_repeats: true) catch e { return cli.report(e) }
   run(options) catch failure {
     match failure {

@@ -23,6 +23,9 @@ pub fn File.refuse(self, line: Size, message: Str) -> Refused {
 
 // Carries on past a row that `visit` rejects, so that the user can mend them all at once.
 pub fn each_row(file: File, text: Str, columns: [Str], visit: fn(csv.Reader) fails Mistake) {
+  // A row with a mistake is never just skipped, since the report would then offer what it covers.
+  claim if succeeds { visit_row never failed and csv.Reader.next never failed }
+
   var messages = List<Text>()
   {
     var row = csv.named_reader(text, ',')
@@ -32,8 +35,10 @@ pub fn each_row(file: File, text: Str, columns: [Str], visit: fn(csv.Reader) fai
     }
 
     while row.next() {
+      invariant if messages.is_empty() { visit_row never failed }
+
       if row.row.all(value => value.is_blank()) { continue }
-      visit(row) catch e { messages.push("{file.place(row.line)}: {e.message}") }
+      visit_row(row, visit) catch e { messages.push("{file.place(row.line)}: {e.message}") }
     }
   } catch csv.ParseError(e) {
     messages.push("{file.place(e.line)}: {e.kind.message()}")
@@ -41,6 +46,9 @@ pub fn each_row(file: File, text: Str, columns: [Str], visit: fn(csv.Reader) fai
 
   if messages.size > 0 { fail Refused { messages } }
 }
+
+// A claim can name the calls of a function, but not those of a closure.
+fn visit_row(row: csv.Reader, visit: fn(csv.Reader) fails Mistake) { visit(row) }
 
 pub fn cell(row: csv.Reader, column: Str) -> Text {
   unicode.trim(row.get(column) else panic("each_row has checked the columns"))
