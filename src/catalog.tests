@@ -30,6 +30,16 @@ test "each row becomes a clause of its title" {
   expect grant.period == Period { first: 2, last: 31 }
 }
 
+test "a cell may have line breaks, unless it looks like the end of one row and the start of another" {
+  scope = "A,BE,all,all,2027-01-01,2027-01-01"
+  hidden = "a quoted cell takes in what looks like a later row"
+  expect refusal("G,{scope},\"Kino, Ltd,\nof Ghent, Belgium\",exclusive") == "accepted"
+  expect refusal("\"G\n1\",{scope},K,exclusive") == "accepted"
+  expect refusal("G,{scope},\",exclusive\r\nH,{scope},\",exclusive") == hidden
+  expect refusal("\"G,{scope},K,exclusive\nH,{scope},K,exclusive\nI\",{scope},K,exclusive")
+    == hidden
+}
+
 test "a row that can't be understood is refused, and never skipped" {
   expect refusal("G,C,BE,all,all,2027-01-01,2027-01-01,K,exclusive")
     == `"C" isn't a title in names.csv`

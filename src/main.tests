@@ -63,6 +63,23 @@ test "a misspelled holdback stops the report" with scenarios {
   })
 }
 
+test "two stray quotes in a column of notes can't hide a holdback" with scenarios {
+  with_example(() => {
+    write_file(
+      "holdbacks.csv",
+      """
+        contract,title,territories,languages,media,start,end,note
+        H-1,Night Ferry,Belgium,all,all,2027-01-01,2027-06-30,see letter
+        H-2,Night Ferry,DACH,all,all,2027-01-01,2027-06-30,"
+        H-3,Night Ferry,France,all,all,2027-01-01,2027-06-30,"
+
+        """,
+    )
+    stderr = "avails: holdbacks.csv:3: a quoted cell takes in what looks like a later row\n"
+    expect run_command(".") == CommandResult { exit_code: 2, stderr }
+  })
+}
+
 test "a name can't add a line to the report, or control the terminal" with scenarios {
   with_example(() => {
     add_row("holdbacks.csv", "\"H\n2\u{1b}[2K\",Night Ferry,all,all,all,2030-01-01,2030-12-31")

@@ -53,3 +53,18 @@ fn visit_row(row: csv.Reader, visit: fn(csv.Reader) fails Mistake) { visit(row) 
 pub fn cell(row: csv.Reader, column: Str) -> Text {
   unicode.trim(row.get(column) else panic("each_row has checked the columns"))
 }
+
+// Two stray quotes in one column, such as ditto marks, are valid CSV for a cell that takes in the
+// rows between them. Its first line then has the rest of one row, and its last the start of
+// another.
+pub fn may_hide_a_row(row: csv.Reader) -> Bool {
+  for column, value in row.row {
+    (first_line, some(_)) = value.cut('\n') else continue
+    (_, some(last_line)) = value.cut_last('\n') else continue
+    if first_line.count(",") == row.row.size - 1 - column and last_line.count(",") == column {
+      return true
+    }
+  }
+
+  false
+}
