@@ -54,6 +54,29 @@ for view in country group; do
   [ "$(grep -c '^  CONFLICT' report)" = "$(tr -cd 0-9 < errors)" ]
 done
 
+# One more title has an answer that's known, and that lies in the last names of each kind.
+echo 'title,Known' >> names.csv
+echo 'A,Known,World except C64,all,all,2020-01-01,perpetual' >> owned.csv
+echo 'G,Known,C249,L39,M7,2030-01-01,2030-12-31,Kino,exclusive' >> grants.csv
+"$PROGRAM" . --title Known > report
+diff - report <<'END'
+== Known ==
+
+  Countries: World except C64; C249
+    Languages: all listed | Media: all listed
+      2020-01-01 to perpetual   available
+
+  Countries: C249
+    Languages: all listed except L39 | Media: all listed
+      2020-01-01 to perpetual   available
+    Languages: L39 | Media: all listed except M7
+      2020-01-01 to perpetual   available
+    Languages: L39 | Media: M7
+      2020-01-01 to 2029-12-31  available
+      2030-01-01 to 2030-12-31  blocked            G (exclusive to Kino)
+      2031-01-01 to perpetual   available
+END
+
 # A report that can't be written mustn't pass for a whole one.
 if [ -c /dev/full ]; then
   code=0
