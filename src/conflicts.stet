@@ -100,12 +100,7 @@ fn clashes(clauses: [Clause]) -> List<Clash> {
 
   var found = List<Clash>()
   for first in 0..clauses.size {
-    invariant every done in 0..first { has_clashes_of(found, clauses, done, clauses.size) }
-
     for second in first + 1..clauses.size {
-      invariant every done in 0..first { has_clashes_of(found, clauses, done, clauses.size) }
-      invariant has_clashes_of(found, clauses, first, second)
-
       if is_clash(clauses[first], clauses[second]) { found.push(Clash { first, second }) }
     }
   }
@@ -192,10 +187,6 @@ fn overreaches(clauses: [Clause]) -> List<Overreach> {
   claim are_overreaches(result, clauses)
 
   owned = clauses.filter(clause => clause.contract.kind is :owned)
-  prove every right: Right {
-    rights.is_under(owned, :owned, right) == rights.is_under(clauses, :owned, right)
-  }
-
   var found = List<Overreach>()
   for grant, clause in clauses {
     invariant every at: Size {
@@ -206,14 +197,7 @@ fn overreaches(clauses: [Clause]) -> List<Overreach> {
 
     if clause.contract.kind is :owned | :holdback { continue }
     parts = unowned_parts(owned, clause)
-    more = parts.map(extent => Overreach { grant, extent })
-    prove every at: Size {
-      every right: Right {
-        is_flagged(more, at, right) == (at == grant and is_in_any(parts, right))
-      }
-    }
-
-    found.append(more)
+    found.append(parts.map(extent => Overreach { grant, extent }))
   }
 
   found
@@ -253,10 +237,6 @@ fn unowned_parts(owned: [Clause], grant: Clause) -> List<Extent> {
     }
 
     countries = BitSet.of(part.ids.map(at => granted_countries[at]))
-    prove every id: Id {
-      countries.has(id) == any at in part.ids { granted_countries[at] == id }
-    }
-
     parts.append(gaps(countries, part.answer))
   }
 
@@ -270,11 +250,7 @@ fn gaps(countries: BitSet, answer: ByLanguage) -> List<Extent> {
   }
 
   var found = List<Extent>()
-  for done, languages in answer {
-    invariant every right: Right {
-      is_in_any(found, right) == (countries.has(right.country) and shows_gap(answer[..done], right))
-    }
-
+  for languages in answer {
     found.append(gaps_by_medium(countries, BitSet.of(languages.ids), languages.answer))
   }
 
@@ -290,14 +266,7 @@ fn gaps_by_medium(countries: BitSet, languages: BitSet, answer: ByMedium) -> Lis
   }
 
   var found = List<Extent>()
-  for done, media in answer {
-    invariant every right: Right {
-      is_in_any(found, right)
-        == (countries.has(right.country)
-          and languages.has(right.language)
-          and shows_medium_gap(answer[..done], right))
-    }
-
+  for media in answer {
     unowned = media.answer.filter(window => not window.standing.is_wholly_owned)
     more = unowned.map(window => Extent {
       countries,

@@ -25,9 +25,9 @@ fn short_list_of(known: Names, members: BitSet) -> NameList {
   if best.included.size <= short_list { return best }
 
   for whole in known.groups + [Group { name: names.all_listed, members: known.everything() }] {
+    // A shorter list only ever replaces one that means the same.
     invariant every id: Id { known.is_listed(best, id) == members.has(id) }
 
-    prove every id: Id { known.includes(whole.name, id) == whole.members.has(id) }
     if not whole.members.has_all(members) { continue }
     var missing = copy whole.members
     missing.remove_all(members)
@@ -58,9 +58,7 @@ fn cover(known: Names, members: BitSet) -> List<Text> {
     left.remove_all(group.members)
   }
 
-  singles = left.list().map(id => known.singles[id])
-  prove every id: Id { known.any_includes(singles, id) == left.has(id) }
-  chosen + singles
+  chosen + left.list().map(id => known.singles[id])
 }
 
 pub fn of_period(period: Period) -> Text {

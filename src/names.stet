@@ -182,6 +182,10 @@ pub fn Names.select(self, text: Str) -> BitSet {
 
     members = @members(name)
 
+    // Naming the test below in the claim's terms keeps the proof quick.
+    prove included.has_any(members)
+      == any id: Id { @includes(name, id) and @any_includes(list.included, id) }
+
     // Whoever writes "Europe except FR; US" probably meant to add the US, so don't guess.
     if not included.has_any(members) {
       fail Mistake { message: "\"{name}\" comes after \"except\", but isn't in what comes before" }
@@ -190,6 +194,8 @@ pub fn Names.select(self, text: Str) -> BitSet {
     left.remove_all(members)
   }
 
+  // Naming what's left keeps the proof quick.
+  prove every id: Id { left.has(id) == @is_listed(list, id) }
   if left.is_empty() { fail Mistake { message: "\"{text}\" covers nothing" } }
   left
 }
