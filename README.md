@@ -70,17 +70,54 @@ The exit code is 0 for a report, 1 for a report with conflicts, and 2 if a file 
 wrong or the report couldn't be written.
 
 ## What's proved, and what's tested
-Given a title's rows as they were read, the subtraction is proved for every country or group,
-language, medium and day that it's asked about:
+The proofs cover each run that finishes, and stop at the text: at one end where it's split into
+cells and names, and at the other where the answers are laid out.
+
+**The subtraction.** For a title's rows, and every country or group, language, medium and day that's
+asked about:
 - Nothing unowned, held back or granted exclusively is offered, and nothing under a nonexclusive
   grant is offered exclusively.
 - Everything that can be sold is offered, and exclusively if it can be.
 - A group is offered only in a way that each of its countries can be sold.
-- A window has exactly the grants and holdbacks that cover it.
+- A window has exactly the grants and holdbacks that cover it, and knows whether all of its
+  countries are owned.
 
-Reading the files and options, expanding groups, flagging conflicts and wording the report
-(including its note "not owned in every country") are only tested. One test reads the printed
-report back, and compares it day by day with a separate model, on 150 random sets of contracts.
+**Conflicts.**
+- Every pair of a title's rows that contradict each other is found, and no other pair. The rights
+  that two rows share are worked out exactly.
+- The rights found to be granted without being owned are exactly those.
+- A title's count of conflicts is zero if, and only if, all of its contracts can be honored.
+
+**Names.**
+- A list stands for just what its names cover, less what comes after `except`. It's refused if it
+  has an undeclared name, an exception that takes nothing away or nothing left, and otherwise it's
+  accepted once it has been split into names.
+- The names chosen to print for a set stand for exactly that set, by the same rule. So a group
+  that's only partly in it is never named without its exceptions.
+- Options that are accepted ask about just the titles, countries or whole groups, languages, media
+  and days that they name.
+
+**Reading.**
+- A contract's row that's accepted is added to its own title, with the countries, languages, media
+  and dates in its cells, and disturbs no other row.
+- If reading a file fails, or a row or an option is refused, no report is printed.
+
+**Only tested:**
+- Splitting files into cells and lists into names, reading dates, and deciding that two spellings
+  are the same name or buyer. The proofs take those as given.
+- Reading a row's contract, buyer and type, and which file's rows are owned or held back.
+- Declaring the names and groups from their files, with nested groups in the right order.
+- That good files and options are accepted, and that bad ones are refused for reasons other than a
+  list's names.
+- Passing each title's rows to the subtraction, laying out its answers and conflicts under the right
+  headings, writing names and dates, and the exit code.
+
+For those, a test reads the printed report back and compares it, right by right and day by day, with
+a separate model. Its 208 random catalogs have three titles, nested groups, perpetual ends and up to
+250 countries, 130 languages or 70 media, and are run with and without random options.
+
+**Checked as it runs:** a conflict or a label is never about an empty set. Only a bug could break
+that, and the program would stop.
 
 2,000 titles with 100,000 grants over 250 countries, 40 languages and 8 media take about 2 seconds
 and 100 MB, or 11 seconds with `--by group`.
