@@ -34,6 +34,8 @@ pub fn parse(names_text: Str, groups_text: Str) -> Vocabulary {
 type Definition { line: Size, name: Text, members: Text, mentions: List<Text> }
 
 fn add_groups(edit countries: Names, text: Str) {
+  claim if succeeds { Names.select never failed and Names.add_group never failed }
+
   var definitions = List<Definition>()
   sheet.each_row(:groups, text, ["group", "members"], row => {
     members = cell(row, "members")
