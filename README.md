@@ -120,4 +120,5 @@ a separate model. Its 208 random catalogs have three titles, nested groups, perp
 that, and the program would stop.
 
 2,000 titles with 100,000 grants over 250 countries, 40 languages and 8 media take about 2 seconds
-and 100 MB, or 11 seconds with `--by group`.
+and 100 MB. With `--by group` they take about 11 seconds, and memory goes by the largest title: one
+with 2,000 grants prints over 100 MB and takes 1.2 GB.
