@@ -80,6 +80,34 @@ test "two stray quotes in a column of notes can't hide a holdback" with scenario
   })
 }
 
+test "stray quotes can't hide a holdback behind a note with a comma, or in the header"
+    with scenarios {
+  header = "contract,title,territories,languages,media,start,end"
+  first = "H-1,Night Ferry,DACH,all,all,2027-01-01,2027-06-30"
+  second = "H-2,Night Ferry,France,all,all,2027-01-01,2027-06-30"
+  (line, text) = each(
+    (2, "{header},note\n{first},\"see letter, page 2\n{second},\"\n"),
+    (1, "{header},\"note\n{first},see letter\n{second},\"\n"),
+  )
+  with_example(() => {
+    write_file("holdbacks.csv", text)
+    stderr = "avails: holdbacks.csv:{line}: a quoted cell takes in what looks like a later row\n"
+    expect run_command(".") == CommandResult { exit_code: 2, stderr }
+  })
+}
+
+test "stray quotes can't hide a country, so that a group of all countries looks whole"
+    with scenarios {
+  with_example(() => {
+    listed = read_file("names.csv") else panic("the example has every file")
+    write_file("names.csv", listed.replace("\n", ",\n") + "medium,airline,\"\ncountry,Japan,\"\n")
+    add_row("groups.csv", "World,all")
+    add_row("owned.csv", "A-3,Night Ferry,Canada,all,all,2027-01-01,2033-12-31")
+    stderr = "avails: names.csv:18: a quoted cell takes in what looks like a later row\n"
+    expect run_command(". --by group") == CommandResult { exit_code: 2, stderr }
+  })
+}
+
 test "a name can't add a line to the report, or control the terminal" with scenarios {
   with_example(() => {
     add_row("holdbacks.csv", "\"H\n2\u{1b}[2K\",Night Ferry,all,all,all,2030-01-01,2030-12-31")
