@@ -1,0 +1,36 @@
+// Returns how many rows were read, or none if the file was refused.
+fn rows_read(text: Str, columns: [Str]) -> Int? {
+  var count = 0
+  each_row(:holdbacks, text, columns, _ => { count += 1 }) catch Refused(_) { return none }
+  count
+}
+
+test "wherever two stray quotes fall, every row is read or the file is refused" {
+  needed = each("a,b", "a,b,c,d,e,f,g")
+  columns = needed.split(',').list()
+
+  // Other columns may come first or last. A row may have a comma too many, or leave off a cell.
+  start = each("", ",") + needed
+  ends = each(
+    ["", "", "", ""],
+    [",", ",", ",", ","],
+    [",", ",x,y", ",", ","],
+    [",", ",", ",x,y", ","],
+    [",,", ",", ",,", ",,"],
+    [",,", ",,", ",", ",,"],
+  )
+  text = ends.map(end => start + end).join(each("\n", "\r\n", "\r"))
+  for first in 0..=text.size {
+    for second in first..=text.size {
+      damaged = "{text[..first]}\"{text[first..second]}\"{text[second..]}"
+      if rows_read(damaged, columns) is some(count) {
+        expect "{count} rows in {damaged}" == "3 rows in {damaged}"
+      }
+    }
+  }
+}
+
+test "a note may have line breaks, or any number of commas" {
+  note = each("one\ntwo\r\nthree", "Kino, Ltd\nGhent", "1,2,3,4,5")
+  expect rows_read("a,b,c,\"our\nnote\"\n1,2,3,\"{note}\"\n4,5,6,\n", ["a", "b", "c"]) == 2
+}
