@@ -26,8 +26,9 @@
 - A holdback of something that isn't owned is no conflict.
 - An empty cell in a required column is an error, and so is a list that covers nothing. A row of
   empty cells is skipped.
-- In owned.csv, grants.csv and holdbacks.csv, a quoted cell with line breaks is refused if its commas
-  fall just as those of the rows around it would. Two stray quotes could otherwise hide a contract.
+- A cell or a heading with a line break is refused if it has as many commas as a row needs: one in
+  names.csv and groups.csv, six in owned.csv and holdbacks.csv, and eight in grants.csv. Two stray
+  quotes could otherwise hide a row. A real note like that has to be put on one line.
 - A name after `except` has to overlap what comes before it. `Europe except France; Canada` is
   refused, since its writer probably meant to add Canada.
 - A group has one row, and can't contain itself or share a country's name. Only a title may be

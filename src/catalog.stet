@@ -77,10 +77,6 @@ fn Catalog.add(edit self, row: csv.Reader, kind: Kind, buyer: Str = "") {
       }
   }
 
-  if sheet.may_hide_a_row(row) {
-    fail Mistake { message: "a quoted cell takes in what looks like a later row" }
-  }
-
   title = @known.titles.id(required(row, "title"))
   @clauses_by_title[title].push(Clause {
     contract: Contract { kind, name: required(row, "contract"), buyer },

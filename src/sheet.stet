@@ -29,6 +29,7 @@ pub fn each_row(file: File, text: Str, columns: [Str], visit: fn(csv.Reader) fai
   var messages = List<Text>()
   {
     var row = csv.named_reader(text, ',')
+    check_no_row_is_hidden(row.names, columns.size) catch e { fail file.refuse(1, e.message) }
     row.rename_columns(names.key)
     for column in columns {
       if not row.names.has(column) { fail file.refuse(1, "the column \"{column}\" is missing") }
@@ -38,7 +39,9 @@ pub fn each_row(file: File, text: Str, columns: [Str], visit: fn(csv.Reader) fai
       invariant if messages.is_empty() { visit_row never failed }
 
       if row.row.all(value => value.is_blank()) { continue }
-      visit_row(row, visit) catch e { messages.push("{file.place(row.line)}: {e.message}") }
+      visit_row(row, columns, visit) catch e {
+        messages.push("{file.place(row.line)}: {e.message}")
+      }
     }
   } catch csv.ParseError(e) {
     messages.push("{file.place(e.line)}: {e.kind.message()}")
@@ -47,24 +50,21 @@ pub fn each_row(file: File, text: Str, columns: [Str], visit: fn(csv.Reader) fai
   if messages.size > 0 { fail Refused { messages } }
 }
 
-// A claim can name the calls of a function, but not those of a closure.
-fn visit_row(row: csv.Reader, visit: fn(csv.Reader) fails Mistake) { visit(row) }
+fn visit_row(row: csv.Reader, columns: [Str], visit: fn(csv.Reader) fails Mistake) {
+  check_no_row_is_hidden(row.row, columns.size)
+  visit(row)
+}
 
 pub fn cell(row: csv.Reader, column: Str) -> Text {
   unicode.trim(row.get(column) else panic("each_row has checked the columns"))
 }
 
-// Two stray quotes in one column, such as ditto marks, are valid CSV for a cell that takes in the
-// rows between them. Its first line then has the rest of one row, and its last the start of
-// another.
-pub fn may_hide_a_row(row: csv.Reader) -> Bool {
-  for column, value in row.row {
-    (first_line, some(_)) = value.cut('\n') else continue
-    (_, some(last_line)) = value.cut_last('\n') else continue
-    if first_line.count(",") == row.row.size - 1 - column and last_line.count(",") == column {
-      return true
+// Two stray quotes, such as ditto marks, are valid CSV for a cell that takes in all between them.
+// That's at least the rest of one row and the start of another, so it has a whole row's commas.
+fn check_no_row_is_hidden(cells: [Text], needed_columns: Size) {
+  for value in cells {
+    if (value.has('\n') or value.has('\r')) and value.count(",") >= needed_columns - 1 {
+      fail Mistake { message: "a quoted cell takes in what looks like a later row" }
     }
   }
-
-  false
 }
