@@ -63,6 +63,17 @@ test "a misspelled holdback stops the report" with scenarios {
   })
 }
 
+test "a country that seems to be added back after except stops the report" with scenarios {
+  with_example(() => {
+    add_row(
+      "holdbacks.csv",
+      "H-2,Night Ferry,all except Europe; France,all,all,2030-01-01,2030-12-31",
+    )
+    stderr = "avails: holdbacks.csv:3: \"France\" comes after \"except\", but takes nothing away\n"
+    expect run_command(".") == CommandResult { exit_code: 2, stderr }
+  })
+}
+
 test "two stray quotes in a column of notes can't hide a holdback" with scenarios {
   with_example(() => {
     write_file(
