@@ -63,12 +63,19 @@ pub spec fn Names.is_listed(self, list: NameList, id: Id) -> Bool {
   @any_includes(list.included, id) and not @any_includes(list.excepted, id)
 }
 
+// The exception at this position leaves out something that the earlier ones had left in.
+pub spec fn Names.takes_away(self, list: NameList, at: Size) -> Bool {
+  at < list.excepted.size and any id: Id {
+    @includes(list.excepted[at], id)
+      and @any_includes(list.included, id)
+      and not @any_includes(list.excepted[..at], id)
+  }
+}
+
 // Its names are known, each exception takes something away, and something is left.
 pub spec fn Names.accepts(self, list: NameList) -> Bool {
   (every name in list.included { @knows(name) })
-    and (every name in list.excepted {
-      @knows(name) and any id: Id { @includes(name, id) and @any_includes(list.included, id) }
-    })
+    and (every at, name in list.excepted { @knows(name) and @takes_away(list, at) })
     and any id: Id { @is_listed(list, id) }
 }
 
