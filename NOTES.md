@@ -29,8 +29,8 @@
 - A cell or a heading with a line break is refused if it has as many commas as a row needs: one in
   names.csv and groups.csv, six in owned.csv and holdbacks.csv, and eight in grants.csv. Two stray
   quotes could otherwise hide a row. A real note like that has to be put on one line.
-- A name after `except` has to overlap what comes before it. `Europe except France; Canada` is
-  refused, since its writer probably meant to add Canada.
+- Each name after `except` has to take away something that's still left. `Europe except France;
+  Canada` and `all except Europe; France` are refused, since the last name was probably to be added.
 - A group has one row, and can't contain itself or share a country's name. Only a title may be
   named `all` or `all listed`, or have a semicolon or the word `except` in it.
 - Mistakes are reported for the first file that has any.

@@ -50,13 +50,13 @@ fn Lexicon.random_list(self, edit rng: random.Rng) -> Text {
     list = List.filled_by(1 + rng.below(3), _ => @random_name(edit rng)).join("; ")
   }
 
-  included = @expand(list)
-  excepted = List
-    .filled_by(rng.below(3), _ => @random_name(edit rng))
-    .filter(name => @members(name).any(member => included.has(member)))
-  if excepted.is_empty() { return list }
-  narrowed = "{list} except {excepted.join("; ")}"
-  if @expand(narrowed).is_empty() { list } else { narrowed }
+  for _ in 0..rng.below(3) {
+    separator = if list.contains(" except ") { "; " } else { " except " }
+    narrowed = list + separator + @random_name(edit rng)
+    if 0 < @expand(narrowed).size < @expand(list).size { list = narrowed }
+  }
+
+  list
 }
 
 type World { countries: Lexicon, languages: Lexicon, media: Lexicon, groups_csv: Text }

@@ -169,33 +169,30 @@ pub fn Names.select(self, text: Str) -> BitSet {
   }
 
   list = parse_list(text)
-  var included = BitSet.new()
+  var left = BitSet.new()
   for done, name in list.included {
     invariant every earlier in list.included[..done] { @knows(earlier) }
-    invariant every id: Id { included.has(id) == @any_includes(list.included[..done], id) }
+    invariant every id: Id { left.has(id) == @any_includes(list.included[..done], id) }
 
-    included.add_all(@members(name))
+    left.add_all(@members(name))
   }
 
-  var left = included
   for done, name in list.excepted {
-    invariant every earlier in list.excepted[..done] {
-      @knows(earlier) and any id: Id { @includes(earlier, id) and @any_includes(list.included, id) }
-    }
-
+    invariant every at in 0..done { @knows(list.excepted[at]) and @takes_away(list, at) }
     invariant every id: Id {
-      left.has(id) == (included.has(id) and not @any_includes(list.excepted[..done], id))
+      left.has(id)
+        == (@any_includes(list.included, id) and not @any_includes(list.excepted[..done], id))
     }
 
     members = @members(name)
 
     // Naming the test below in the claim's terms keeps the proof quick.
-    prove included.has_any(members)
-      == any id: Id { @includes(name, id) and @any_includes(list.included, id) }
+    prove left.has_any(members) == @takes_away(list, done)
 
-    // Whoever writes "Europe except FR; US" probably meant to add the US, so don't guess.
-    if not included.has_any(members) {
-      fail Mistake { message: "\"{name}\" comes after \"except\", but isn't in what comes before" }
+    // Whoever writes "Europe except FR; US" or "all except Europe; FR" probably meant to add the
+    // last name, so don't guess.
+    if not left.has_any(members) {
+      fail Mistake { message: "\"{name}\" comes after \"except\", but takes nothing away" }
     }
 
     left.remove_all(members)

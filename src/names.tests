@@ -12,6 +12,7 @@ test "a list adds up its names, and takes away all those after except" {
   expect names.select("Low Countries; Francophone").list() == [0, 1, 2, 3]
   expect names.select("Francophone except Low Countries").list() == [2, 3]
   expect names.select("ALL;Except FR; BE").list() == [1, 3]
+  expect names.select("all except BE; Low Countries").list() == [2, 3]
 }
 
 test "case and spacing don't matter" {
@@ -30,6 +31,8 @@ test "a list that's unknown, empty or doubtful is refused" {
     "all except XX",
     "BE except Low Countries",
     "Low Countries except BE; FR",
+    "all except Low Countries; BE",
+    "all except BE; BE",
   )
   expect countries().select(text) fails Mistake { .. }
 }
