@@ -126,6 +126,19 @@ test "a name can't add a line to the report, or control the terminal" with scena
   })
 }
 
+test "a mistake's text can't add a line to the messages, or control the terminal" with scenarios {
+  with_example(() => {
+    expect run_command(". --title 'x\u{1b}[8m'").stderr
+      == "avails: \"x\u{fffd}[8m\" isn't a title in names.csv\n"
+    add_row(
+      "grants.csv",
+      "G-4,Lumen,\"a\nb\u{1b}[8m\",Night Ferry,all,all,all,2030-01-01,perpetual",
+    )
+    expect run_command(".").stderr
+      == "avails: grants.csv:5: the type \"a\u{fffd}b\u{fffd}[8m\" isn't exclusive or nonexclusive\n"
+  })
+}
+
 test "the options narrow the report" with scenarios {
   with_example(() => {
     stdout = """
