@@ -2,6 +2,7 @@
 
 import cli
 import io
+import printf
 import ./catalog
 import ./names
 import ./report
@@ -22,6 +23,11 @@ fn read_sources(folder: Path) -> catalog.Sources {
   }
 }
 
+// A message may quote a file, which mustn't be able to control the terminal.
+fn complain(message: Str) {
+  io.print_error("avails: {printf.replace_control_chars(message)}")
+}
+
 fn run(options: Options) -> u8 {
   catalog.Catalog { known, clauses_by_title } = catalog.parse(read_sources(options.folder.path()))
   asked = request.resolve(options, known)
@@ -37,7 +43,7 @@ fn run(options: Options) -> u8 {
 
   if conflict_count == 0 { return 0 }
   found = conflict_count.with_noun("contradiction", "contradictions")
-  io.print_error("avails: the contracts have {found}, marked CONFLICT in the report")
+  complain("the contracts have {found}, marked CONFLICT in the report")
   exit_conflicts
 }
 
@@ -52,9 +58,9 @@ fn main() -> u8 {
   options = cli.read<Options>("avails", reject_repeats: true) catch e { return cli.report(e) }
   run(options) catch failure {
     match failure {
-      sheet.Refused(e) => for message in e.messages { io.print_error("avails: {message}") }
-      names.Mistake(e) => io.print_error("avails: {e.message}")
-      io.Error(e) => io.print_error("avails: {e.unquoted()}")
+      sheet.Refused(e) => for message in e.messages { complain(message) }
+      names.Mistake(e) => complain(e.message)
+      io.Error(e) => complain("{e.unquoted()}")
     }
 
     exit_no_report
