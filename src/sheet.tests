@@ -34,3 +34,9 @@ test "a note may have line breaks, or any number of commas" {
   note = each("one\ntwo\r\nthree", "Kino, Ltd\nGhent", "1,2,3,4,5")
   expect rows_read("a,b,c,\"our\nnote\"\n1,2,3,\"{note}\"\n4,5,6,\n", ["a", "b", "c"]) == 2
 }
+
+test "a mistake in the header is reported with the header's line" {
+  expect each_row(:groups, "\n\na,c\n", ["a", "b"], _ => {}) fails Refused {
+    messages: [`groups.csv:3: the column "b" is missing`],
+  }
+}
