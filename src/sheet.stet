@@ -29,10 +29,15 @@ pub fn each_row(file: File, text: Str, columns: [Str], visit: fn(csv.Reader) fai
   var messages = List<Text>()
   {
     var row = csv.named_reader(text, ',')
-    check_no_row_is_hidden(row.names, columns.size) catch e { fail file.refuse(1, e.message) }
+    check_no_row_is_hidden(row.names, columns.size) catch e {
+      fail file.refuse(row.line, e.message)
+    }
+
     row.rename_columns(names.key)
     for column in columns {
-      if not row.names.has(column) { fail file.refuse(1, "the column \"{column}\" is missing") }
+      if not row.names.has(column) {
+        fail file.refuse(row.line, "the column \"{column}\" is missing")
+      }
     }
 
     while row.next() {
