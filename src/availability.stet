@@ -65,7 +65,7 @@ pub spec fn is_true(
     :unowned => not any_owned
   }
 
-  has_right_status and standing.is_wholly_owned == all_owned and every contract: Contract {
+  has_right_status and standing.is_wholly_owned == all_owned and every contract: Frozen<Contract> {
     standing.blockers.has(contract) == any country in countries {
       rights.is_in_the_way(clauses, contract, Right { country, language, medium, day })
     }

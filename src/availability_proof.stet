@@ -80,7 +80,7 @@ spec fn stands_for(stack: [Size], clauses: [Clause], right: Right) -> Bool {
     and (every kind: Kind {
       timeline.binds(clauses, stack, kind, right.day) == rights.is_under(clauses, kind, right)
     })
-    and every contract: Contract {
+    and every contract: Frozen<Contract> {
       timeline.is_blocker(clauses, stack, contract, right.day)
         == rights.is_in_the_way(clauses, contract, right)
     }

@@ -79,7 +79,7 @@ fn Catalog.add(edit self, row: csv.Reader, kind: Kind, buyer: Str = "") {
 
   title = @known.titles.id(required(row, "title"))
   @clauses_by_title[title].push(Clause {
-    contract: Contract { kind, name: required(row, "contract"), buyer },
+    contract: Frozen.of(Contract { kind, name: required(row, "contract"), buyer }),
     line: row.line,
     countries: selection(row, "territories", @known.countries),
     languages: selection(row, "languages", @known.languages),

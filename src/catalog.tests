@@ -21,11 +21,11 @@ fn refusal(grant: Str) -> Text {
 test "each row becomes a clause of its title" {
   catalog = parse(with_grant("G,b,Low except BE,dutch,tv,1970-01-03,1970-02-01,Kino,Non-exclusive"))
   [[holdback], [owned, grant]] = catalog.clauses_by_title else panic("the rows are misplaced")
-  expect holdback.contract == Contract { kind: :holdback, name: "H" }
+  expect holdback.contract.value == Contract { kind: :holdback, name: "H" }
   expect holdback.period == Period { first: 1, last: 1 }
-  expect owned.contract == Contract { kind: :owned, name: "O" }
+  expect owned.contract.value == Contract { kind: :owned, name: "O" }
   expect owned.period == Period { first: 0, last: rights.last_day }
-  expect grant.contract == Contract { kind: :nonexclusive, name: "G", buyer: "Kino" }
+  expect grant.contract.value == Contract { kind: :nonexclusive, name: "G", buyer: "Kino" }
   expect grant.countries.list() == [1]
   expect grant.period == Period { first: 2, last: 31 }
 }

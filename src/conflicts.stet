@@ -23,10 +23,12 @@ pub spec fn is_in(extent: Extent, right: Right) -> Bool {
     and extent.period.first <= right.day <= extent.period.last
 }
 
-pub spec fn is_grant(contract: Contract) -> Bool { contract.kind is :exclusive | :nonexclusive }
+pub spec fn is_grant(contract: Frozen<Contract>) -> Bool {
+  contract.kind is :exclusive | :nonexclusive
+}
 
 // A holdback rules out every grant of a right, and an exclusive grant those to other buyers.
-pub spec fn rules_out(promise: Contract, grant: Contract) -> Bool {
+pub spec fn rules_out(promise: Frozen<Contract>, grant: Frozen<Contract>) -> Bool {
   is_grant(grant) and match promise.kind {
     :holdback => true
     :exclusive => names.key(promise.buyer) != names.key(grant.buyer)

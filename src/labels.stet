@@ -68,7 +68,7 @@ pub fn of_period(period: Period) -> Text {
 
 pub fn of_day(day: rights.Day) -> Text { "{time.Date.from_day_number(day)}" }
 
-pub fn of_contract(contract: Contract) -> Text {
+pub fn of_contract(contract: Frozen<Contract>) -> Text {
   match contract.kind {
     :owned | :holdback => "{contract.name} ({contract.kind.name})"
     :exclusive | :nonexclusive => "{contract.name} ({contract.kind.name} to {contract.buyer})"

@@ -25,7 +25,7 @@ pub data Contract { kind: Kind, name: Text, buyer: Text = "" }
 
 // One row of a file. It covers every combination of its countries, languages, media and days.
 pub data Clause {
-  contract: Contract,
+  contract: Frozen<Contract>,  // Shared, since thousands of windows may name it.
   line: Size,
   countries: BitSet,
   languages: BitSet,
@@ -57,7 +57,7 @@ pub spec fn is_sellable_exclusively(clauses: [Clause], right: Right) -> Bool {
   is_sellable(clauses, right) and not is_under(clauses, :nonexclusive, right)
 }
 
-pub spec fn is_in_the_way(clauses: [Clause], contract: Contract, right: Right) -> Bool {
+pub spec fn is_in_the_way(clauses: [Clause], contract: Frozen<Contract>, right: Right) -> Bool {
   contract.kind is not :owned
     and any clause in clauses { clause.contract == contract and covers(clause, right) }
 }

@@ -13,7 +13,7 @@ pub fn clause(
   buyer: Str = "",
 ) -> Clause {
   Clause {
-    contract: Contract { kind, name, buyer },
+    contract: Frozen.of(Contract { kind, name, buyer }),
     line: 2,
     countries: BitSet.of(countries),
     languages: BitSet.of(languages),

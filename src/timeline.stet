@@ -13,7 +13,7 @@ pub type Status =
   | blocked
   | unowned
 
-pub data Standing { status: Status, is_wholly_owned: Bool, blockers: List<Contract> }
+pub data Standing { status: Status, is_wholly_owned: Bool, blockers: List<Frozen<Contract>> }
 
 pub data Window { period: Period, standing: Standing }
 
@@ -29,7 +29,12 @@ pub spec fn is_free(clauses: [Clause], stack: [Size], day: Day) -> Bool {
     and not binds(clauses, stack, :exclusive, day)
 }
 
-pub spec fn is_blocker(clauses: [Clause], stack: [Size], contract: Contract, day: Day) -> Bool {
+pub spec fn is_blocker(
+  clauses: [Clause],
+  stack: [Size],
+  contract: Frozen<Contract>,
+  day: Day,
+) -> Bool {
   contract.kind is not :owned and any at in stack {
     at < clauses.size and clauses[at].contract == contract and clauses[at].period.has(day)
   }
@@ -50,12 +55,12 @@ pub spec fn is_status(status: Status, clauses: [Clause], stacks: [Stack], day: D
 }
 
 pub spec fn are_blockers(
-  blockers: [Contract],
+  blockers: [Frozen<Contract>],
   clauses: [Clause],
   stacks: [Stack],
   day: Day,
 ) -> Bool {
-  every contract: Contract {
+  every contract: Frozen<Contract> {
     blockers.has(contract) == any stack in stacks { is_blocker(clauses, stack, contract, day) }
   }
 }
@@ -206,10 +211,10 @@ fn whole_status(countries: [Status]) -> Status {
   if countries.has(:blocked) { :blocked } else { :unowned }
 }
 
-fn blockers_on(clauses: [Clause], stacks: [Stack], day: Day) -> List<Contract> {
+fn blockers_on(clauses: [Clause], stacks: [Stack], day: Day) -> List<Frozen<Contract>> {
   claim are_blockers(result, clauses, stacks, day)
 
-  var blockers = List<Contract>()
+  var blockers = List<Frozen<Contract>>()
   for stack in stacks {
     for at in stack {
       clause = clauses[at]
