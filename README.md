@@ -120,5 +120,6 @@ a separate model. Its 208 random catalogs have three titles, nested groups, perp
 that, and the program would stop.
 
 2,000 titles with 100,000 grants over 250 countries, 40 languages and 8 media take about 2 seconds
-and 100 MB. With `--by group` they take about 11 seconds, and memory goes by the largest title: one
-with 2,000 grants prints over 100 MB and takes 1.2 GB.
+and 60 MB, or 11 seconds and 270 MB with `--by group`. Memory goes by the largest title, which there
+has 2,000 grants and prints over 100 MB by group. Each window names every contract in its way, so
+twice as many grants on one title take four times the output, time and memory.

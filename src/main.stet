@@ -35,9 +35,7 @@ fn run(options: Options) -> u8 {
   io.with_stdout(add => {
     for at, title in asked.titles {
       if at > 0 { add("\n") }
-      section = report.of_title(known, title, clauses_by_title[title], asked)
-      add(section.text)
-      conflict_count += section.conflict_count
+      conflict_count += report.write_title(known, title, clauses_by_title[title], asked, add)
     }
   })
 

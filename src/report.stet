@@ -11,17 +11,22 @@ import ./sheet
 import ./timeline { Status, Window }
 import ./vocabulary { Vocabulary }
 
-pub data Section { text: Text, conflict_count: Size }
+// Passes the text to `add` a piece at a time, since it can be hundreds of megabytes. Returns the
+// number of conflicts, which are all shown, whichever of the title's rights were asked for.
+pub fn write_title<E>(
+  known: Vocabulary,
+  title: Id,
+  clauses: [Clause],
+  asked: Request,
+  add: fn([u8]) fails E,
+) -> Size {
+  claim if succeeds { (result == 0) == conflicts.can_be_honored(clauses) }
 
-// A title's conflicts are all shown, whichever of its rights were asked for.
-pub fn of_title(known: Vocabulary, title: Id, clauses: [Clause], asked: Request) -> Section {
-  claim (result.conflict_count == 0) == conflicts.can_be_honored(clauses)
-
+  add(line(0, "== {known.titles.singles[title]} =="))
   flags = conflict_flags(known, clauses)
-  text = line(0, "== {known.titles.singles[title]} ==")
-    + flags.join("")
-    + of_rights(known, clauses, asked)
-  Section { text, conflict_count: flags.size }
+  for text in flags { add(text) }
+  write_rights(known, clauses, asked, add)
+  flags.size
 }
 
 fn conflict_flags(known: Vocabulary, clauses: [Clause]) -> List<Text> {
@@ -62,15 +67,17 @@ table file_of(kind: Kind) -> sheet.File {
   :exclusive or :nonexclusive => :grants
 }
 
-fn of_rights(known: Vocabulary, clauses: [Clause], asked: Request) -> Text {
-  var body = ""
+fn write_rights<E>(known: Vocabulary, clauses: [Clause], asked: Request, add: fn([u8]) fails E) {
+  var is_any_owned = false
   for part in availability.by_territory(clauses, asked.query) {
     details = of_territory(known, part.answer)
     if details.is_empty() { continue }
-    body += "\n" + line(1, heading(known, asked, part.ids)) + details
+    add("\n" + line(1, heading(known, asked, part.ids)))
+    add(details)
+    is_any_owned = true
   }
 
-  if body.is_empty() { "\n" + line(1, "No owned rights to show.") } else { body }
+  if not is_any_owned { add("\n" + line(1, "No owned rights to show.")) }
 }
 
 fn heading(known: Vocabulary, asked: Request, positions: [Id]) -> Text {
