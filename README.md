@@ -98,14 +98,16 @@ asked about:
   and days that they name.
 
 **Reading.**
-- A contract's row that's accepted is added to its own title, with the countries, languages, media
-  and dates in its cells, and disturbs no other row.
+- None of the three files of contracts is left unread.
+- A contract's row that's accepted is added to its own title, with its line and the contract,
+  countries, languages, media and dates in its cells, and disturbs no other row.
 - If reading a file fails, or a row or an option is refused, no report is printed.
 
 **Only tested:**
 - Splitting files into cells and lists into names, reading dates, and deciding that two spellings
   are the same name or buyer. The proofs take those as given.
-- Reading a row's contract, buyer and type, and which file's rows are owned or held back.
+- That every row of a file is read, and that stray quotes don't hide one.
+- Reading a row's buyer and type, and which file's rows are owned or held back.
 - Declaring the names and groups from their files, with nested groups in the right order.
 - That good files and options are accepted, and that bad ones are refused for reasons other than a
   list's names.

@@ -20,6 +20,13 @@ const clause_columns: List<Str> = [
 pub fn parse(sources: Sources) -> Catalog {
   claim if succeeds { sheet.each_row never failed }
 
+  // No file of contracts is left unread.
+  claim if succeeds {
+    sheet.each_row(file: :owned, text: sources.owned) returned _
+      and sheet.each_row(file: :grants, text: sources.grants) returned _
+      and sheet.each_row(file: :holdbacks, text: sources.holdbacks) returned _
+  }
+
   known = vocabulary.parse(sources.names, sources.groups)
   clauses_by_title = List.filled(known.titles.singles.size, List<Clause>())
   var catalog = Catalog { known, clauses_by_title }
@@ -70,7 +77,9 @@ fn Catalog.add(edit self, row: csv.Reader, kind: Kind, buyer: Str = "") {
           clauses.size == before.size + 1
             and identical(clauses[..before.size], before[..])
             and is_read_from(clauses[before.size], row, @known)
-            and clauses[before.size].contract.kind == kind
+            and clauses[before.size].contract.value
+              == Contract { kind, name: required(row, "contract"), buyer }
+            and clauses[before.size].line == row.line
         } else {
           identical(clauses, before)
         }
