@@ -5,6 +5,14 @@
   back too. For now that's always flagged, since a needless flag costs less than a missed one.
 - May a buyer with an exclusive grant be sold the same right again? For now the right is shown as
   blocked, with the buyer's name, and two grants to one buyer don't contradict each other.
+  That goes for a stand-in such as `TBD` too.
+- Is all that we own ours exclusively? For now it's taken to be. owned.csv has no type, so a right
+  that we only hold nonexclusively would be offered for an exclusive sale.
+- Do cells need line breaks? For now they may have them, so stray quotes are found by counting
+  commas. That can miss a hidden row if both quotes are in rows that also lack cells. Refusing all
+  line breaks would close that gap, and refuse every note of several lines.
+- Should a group's window name every contract in any of its countries? For now it does, which can
+  run to over 100 MB for one title. It could give a count, and leave the names to the default view.
 
 ## Rules that must always hold
 1. I'm never offered a right that we don't own, that's held back or that's granted exclusively,
@@ -26,6 +34,10 @@
 - A holdback of something that isn't owned is no conflict.
 - An empty cell in a required column is an error, and so is a list that covers nothing. A row of
   empty cells is skipped.
+- Every row needs as many cells as the header, even if they're empty. No two columns may have the
+  same name, even if they're ignored.
+- A line break in a cell counts as a space, so it doesn't separate the names of a list.
+- A file that's a link to somewhere outside the folder is refused.
 - A cell or a heading with a line break is refused if it has as many commas as a row needs: one in
   names.csv and groups.csv, six in owned.csv and holdbacks.csv, and eight in grants.csv. Two stray
   quotes could otherwise hide a row. A real note like that has to be put on one line.
@@ -33,4 +45,4 @@
   Canada` and `all except Europe; France` are refused, since the last name was probably to be added.
 - A group has one row, and can't contain itself or share a country's name. Only a title may be
   named `all` or `all listed`, or have a semicolon or the word `except` in it.
-- Mistakes are reported for the first file that has any.
+- Mistakes are reported for the first file that has any. Those in groups.csv may come one at a time.

@@ -67,7 +67,7 @@ another buyer's exclusive grant, overlaps a holdback, or goes beyond what's owne
 still block all that they cover.
 
 The exit code is 0 for a report, 1 for a report with conflicts, and 2 if a file or an option is
-wrong or the report couldn't be written.
+wrong or the report couldn't be written. A closed pipe, as after `| head`, ends it quietly with 141.
 
 ## What's proved, and what's tested
 The proofs cover each run that finishes, and stop at the text: at one end where it's split into
