@@ -172,6 +172,8 @@ pub fn Names.select(self, text: Str) -> BitSet {
   var left = BitSet.new()
   for done, name in list.included {
     invariant every earlier in list.included[..done] { @knows(earlier) }
+
+    // So far, it has just what the earlier names cover.
     invariant every id: Id { left.has(id) == @any_includes(list.included[..done], id) }
 
     left.add_all(@members(name))

@@ -104,8 +104,10 @@ pub fn windows(clauses: [Clause], stacks: [Stack], period: Period) -> List<Windo
 
   var found = List<Window>(), first = period.first
   loop {
-    // The days before `first` are done, and their windows are right.
+    // The days before `first` are done.
     invariant period.has(first) and divides(found, period.first, first - 1)
+
+    // Their windows are right.
     invariant every window in found { holds_throughout(window, clauses, stacks) }
 
     last = last_unchanged_day(clauses, stacks, Period { first, last: period.last })
