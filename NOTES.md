@@ -1,18 +1,9 @@
 # Notes
 
 ## Open questions
-- Does a holdback contradict a grant of the same right? Some contracts grant a right and hold it
-  back too. For now that's always flagged, since a needless flag costs less than a missed one.
-- May a buyer with an exclusive grant be sold the same right again? For now the right is shown as
-  blocked, with the buyer's name, and two grants to one buyer don't contradict each other.
-  That goes for a stand-in such as `TBD` too.
-- Is all that we own ours exclusively? For now it's taken to be. owned.csv has no type, so a right
-  that we only hold nonexclusively would be offered for an exclusive sale.
-- Do cells need line breaks? For now they may have them, so stray quotes are found by counting
-  commas. That can miss a hidden row if both quotes are in rows that also lack cells. Refusing all
-  line breaks would close that gap, and refuse every note of several lines.
-- Should a group's window name every contract in any of its countries? For now it does, which can
-  run to over 100 MB for one title. It could give a count, and leave the names to the default view.
+- Does a grant have to be owned on the days that its own contract holds it back? For now it does.
+  Giving way only excuses it from that one holdback, so on those days it's still flagged if it goes
+  beyond what's owned, or owned exclusively, or overlaps another contract's holdback.
 
 ## Rules that must always hold
 1. I'm never offered a right that we don't own, that's held back or that's granted exclusively,
@@ -24,6 +15,12 @@
 5. The report names every contract that's in my way, and no other.
 6. A misspelled name or a missing file never frees a right: it stops the report.
 7. Contracts that contradict each other are flagged, and each still blocks what it covers.
+8. I'm never offered an exclusive sale of a right that we don't own exclusively, alone or in a
+   group, even for a day. It's still offered nonexclusively, unless something blocks it.
+9. A title has no conflict if, and only if, its contracts can all be honored. A grant gives way to
+   its own contract's holdback.
+10. Every row with anything in it counts, or stops the report, apart from the limit on stray quotes
+    in README.md.
 
 ## Other rules
 - Without `--from`, past windows are shown too. The report never depends on today's date.
@@ -32,6 +29,9 @@
 - `--by group` shows only the groups that lie wholly within `--territories`. It's an error if there
   are none.
 - A holdback of something that isn't owned is no conflict.
+- `not owned exclusively` is a window's last reason, and `grants what isn't owned exclusively` comes
+  after the title's other conflicts. Neither is said of a right that isn't owned at all.
+- How a right is owned doesn't split or add to the flags for what isn't owned.
 - An empty cell in a required column is an error, and so is a list that covers nothing. A row of
   empty cells is skipped.
 - Every row needs as many cells as the header, even if they're empty. No two columns may have the
