@@ -226,3 +226,57 @@ test "contradictory contracts are flagged, and still block" with scenarios {
       == CommandResult { exit_code: 1, stdout, stderr }
   })
 }
+
+const columns = "contract,title,territories,languages,media,start,end"
+
+// Runs the command on one title in two countries. Only `owned` needs a header.
+fn run_on(options: Str, owned: Str, grants: Str = "", holdbacks: Str = "") -> CommandResult {
+  countries = "country,Belgium\ncountry,Netherlands\n"
+  write_file(
+    "names.csv",
+    "kind,name\ntitle,Night Ferry\n{countries}language,French\nmedium,streaming\n",
+  )
+  write_file("groups.csv", "group,members\nLowlands,Belgium; Netherlands\n")
+  write_file("owned.csv", owned)
+  write_file("grants.csv", "{columns},buyer,type\n{grants}")
+  write_file("holdbacks.csv", "{columns}\n{holdbacks}")
+  run_command(". {options}")
+}
+
+test "a right that's owned only nonexclusively is offered only nonexclusively" with scenarios {
+  owned = """
+    {columns},type
+    A-1,Night Ferry,Belgium,French,streaming,2027-01-01,2030-12-31,nonexclusive
+    A-2,Night Ferry,Belgium,French,streaming,2029-01-01,2031-12-31,Exclusive
+    """
+  grants = "G-1,Night Ferry,Belgium,French,streaming,2028-07-01,2029-06-30,Kino,nonexclusive"
+  holdbacks = "H-1,Night Ferry,Belgium,French,streaming,2027-01-01,2027-03-31"
+  stdout = """
+    == Night Ferry ==
+
+      Countries: Belgium
+        Languages: French | Media: streaming
+          2027-01-01 to 2027-03-31  blocked            H-1 (holdback); not owned exclusively
+          2027-04-01 to 2028-06-30  nonexclusive only  not owned exclusively
+          2028-07-01 to 2028-12-31  nonexclusive only  G-1 (nonexclusive to Kino); not owned exclusively
+          2029-01-01 to 2029-06-30  nonexclusive only  G-1 (nonexclusive to Kino)
+          2029-07-01 to 2031-12-31  available
+
+    """
+  with_example(() => {
+    expect run_on("", owned, grants, holdbacks) == CommandResult { stdout }
+  })
+}
+
+test "an empty or unknown type in owned.csv stops the report" with scenarios {
+  word = each("", "sole")
+  owned = """
+    {columns},type
+    A-1,Night Ferry,Belgium,French,streaming,2027-01-01,2030-12-31,exclusive
+    A-2,Night Ferry,Netherlands,French,streaming,2027-01-01,2030-12-31,{word}
+    """
+  stderr = "avails: owned.csv:3: the type \"{word}\" isn't exclusive or nonexclusive\n"
+  with_example(() => {
+    expect run_on("", owned) == CommandResult { exit_code: 2, stderr }
+  })
+}
