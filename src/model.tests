@@ -1,5 +1,5 @@
 // Checks the printed report against a model that judges each right on each day by itself. The model
-// is written from SPEC.md, and shares no code with the program.
+// is written from SPEC.md and NOTES.md, and shares no code with the program.
 import random
 import server/scenarios { run_command }
 import ./main
@@ -125,6 +125,14 @@ fn Row.citation(self) -> Text { "{@label()} at {@place}" }
 
 fn Row.is_grant(self) -> Bool { @kind.ends_with("exclusive") }
 
+fn Row.is_owned(self) -> Bool { @kind.starts_with("owned") }
+
+table type_cell(kind: Str) -> Str {
+  "owned exclusively"    => "exclusive"
+  "owned nonexclusively" => "nonexclusive"
+  else                   => kind
+}
+
 fn World.random_row(self, edit rng: random.Rng, kinds: [Text], place: Str) -> Row {
   title = pick(edit rng, titles)
   kind = pick(edit rng, kinds)
@@ -134,7 +142,8 @@ fn World.random_row(self, edit rng: random.Rng, kinds: [Text], place: Str) -> Ro
   languages = @languages.random_list(edit rng)
   media = @media.random_list(edit rng)
   (first, last) = random_ends(edit rng)
-  cells = "{contract},{buyer},{kind},{title},{places},{languages},{media},{first},{last}\n"
+  scope = "{title},{places},{languages},{media},{first},{last}"
+  cells = "{contract},{buyer},{type_cell(kind)},{scope}\n"
   rights = @rights(@countries.expand(places), languages, media, "{first} to {last}")
   Row { title, kind, contract, buyer, place, cells, rights }
 }
@@ -208,28 +217,34 @@ fn is_under(rows: [Row], kind: Str, right: Str) -> Bool {
   rows.any(row => row.kind == kind and row.rights.has(right))
 }
 
+fn is_owned(rows: [Row], right: Str) -> Bool {
+  rows.any(row => row.is_owned() and row.rights.has(right))
+}
+
 // Returns the status and reasons for rights that are sold together, or none if none is owned.
 fn verdict(rows: [Row], rights: [Text]) -> List<Text>? {
-  owned = rights.filter(right => is_under(rows, "owned", right))
+  owned = rights.filter(right => is_owned(rows, right))
   if owned.is_empty() { return none }
   free = owned.count(
     right => not is_under(rows, "holdback", right) and not is_under(rows, "exclusive", right)
   )
+  is_ours_alone = owned.all(right => is_under(rows, "owned exclusively", right))
   status = if free == 0 {
     "blocked"
   } else if free < rights.size {
     "in part only"
-  } else if rights.any(right => is_under(rows, "nonexclusive", right)) {
+  } else if not is_ours_alone or rights.any(right => is_under(rows, "nonexclusive", right)) {
     "nonexclusive only"
   } else {
     "available"
   }
 
-  in_the_way =
-    rows.filter(row => row.kind != "owned" and rights.any(right => row.rights.has(right)))
+  in_the_way = rows.filter(row => not row.is_owned() and rights.any(right => row.rights.has(right)))
   var reasons = Set.of(in_the_way.map(row => row.label()))
   if owned.size < rights.size { reasons.add("not owned in every country") }
-  [status] + reasons.keys().sorted()
+  var said: List<Text> = [status] + reasons.keys().sorted()
+  if not is_ours_alone { said.push("not owned exclusively") }
+  said
 }
 
 // What the report says of one title.
@@ -249,7 +264,7 @@ fn World.modeled(self, all_rows: [Row], title: Str, places: [Text], asked: Quest
 
   for grant in rows.filter(row => row.is_grant()) {
     for right in grant.rights {
-      if not is_under(rows, "owned", right) {
+      if not is_owned(rows, right) {
         findings.conflicts.add("{grant.citation()} grants what isn't owned: {right}")
       }
 
@@ -296,7 +311,10 @@ fn World.read_section(self, section: Str) -> Findings {
       (status, rest) = line[26..].cut_text("  ")
       var said: List<Text> = [status]
       if rest is some(reasons) {
-        said += reasons.trim().split_text("; ").map(each => "{each}").sorted()
+        // Only the last reason's place is laid down.
+        listed = reasons.trim().split_text("; ").map(each => "{each}")
+        unordered = listed.size - if reasons.ends_with("not owned exclusively") { 1 } else { 0 }
+        said += listed[..unordered].sorted() + listed[unordered..]
       }
 
       for right in @rights(places, scope[0], scope[1], line[..24].trim()) {
@@ -309,18 +327,22 @@ fn World.read_section(self, section: Str) -> Findings {
   findings
 }
 
-fn sheet_of(rows: [Row]) -> Text {
-  "contract,buyer,type,title,territories,languages,media,start,end\n"
+fn sheet_of(rows: [Row], type_heading: Str = "type") -> Text {
+  "contract,buyer,{type_heading},title,territories,languages,media,start,end\n"
     + rows.map(row => row.cells).join("")
 }
 
 fn declared(kind: Str, names: [Text]) -> Text { names.map(name => "{kind},{name}\n").join("") }
 
-// `sizes` has the number of countries, languages and media.
+// `sizes` has the number of countries, languages and media. Each seed is tried with and without a
+// type column in owned.csv.
 fn check_random_contracts(seed: Size, sizes: (Size, Size, Size)) {
   var rng = random.new(u64(seed))
   world = random_world(edit rng, sizes)
-  owned = world.random_rows(edit rng, "owned.csv", ["owned"], 15)
+  has_types = each(false, true)
+  var owned_kinds: List<Text> = ["owned exclusively"]
+  if has_types { owned_kinds.push("owned nonexclusively") }
+  owned = world.random_rows(edit rng, "owned.csv", owned_kinds, 15)
   grants = world.random_rows(edit rng, "grants.csv", ["exclusive", "nonexclusive"], 12)
   holdbacks = world.random_rows(edit rng, "holdbacks.csv", ["holdback"], 6)
   rows = owned + grants + holdbacks
@@ -332,7 +354,7 @@ fn check_random_contracts(seed: Size, sizes: (Size, Size, Size)) {
   files: [(Str, [u8])] = [
     ("names.csv", names),
     ("groups.csv", world.groups_csv),
-    ("owned.csv", sheet_of(owned)),
+    ("owned.csv", sheet_of(owned, if has_types { "type" } else { "note" })),
     ("grants.csv", sheet_of(grants)),
     ("holdbacks.csv", sheet_of(holdbacks)),
   ]
