@@ -50,11 +50,15 @@ pub spec fn is_true(
   }
 
   any_owned = any country in countries {
-    rights.is_under(clauses, :owned, Right { country, language, medium, day })
+    rights.is_owned(clauses, Right { country, language, medium, day })
   }
 
   all_owned = every country in countries {
-    rights.is_under(clauses, :owned, Right { country, language, medium, day })
+    rights.is_owned(clauses, Right { country, language, medium, day })
+  }
+
+  any_lacking = any country in countries {
+    rights.lacks_exclusivity(clauses, Right { country, language, medium, day })
   }
 
   has_right_status = match standing.status {
@@ -65,7 +69,9 @@ pub spec fn is_true(
     :unowned => not any_owned
   }
 
-  has_right_status and standing.is_wholly_owned == all_owned and every contract: Frozen<Contract> {
+  has_right_ownership =
+    standing.is_wholly_owned == all_owned and standing.lacks_exclusivity == any_lacking
+  has_right_status and has_right_ownership and every contract: Frozen<Contract> {
     standing.blockers.has(contract) == any country in countries {
       rights.is_in_the_way(clauses, contract, Right { country, language, medium, day })
     }
@@ -154,7 +160,8 @@ pub fn by_territory(clauses: [Clause], query: Query) -> ByTerritory {
 }
 
 // Whoever sells what's offered breaks no promise: all that they can meet in any of its countries is
-// a nonexclusive grant, and then they've been told not to sell exclusively.
+// a nonexclusive grant, and then they've been told not to sell exclusively. Nor do they promise an
+// exclusivity that we don't have.
 pub proof fn offer_breaks_no_contract(
   standing: Standing,
   clauses: [Clause],
@@ -165,11 +172,17 @@ pub proof fn offer_breaks_no_contract(
   require standing.status is :available | :nonexclusive_only
   require countries.has(sold.country)
   claim any clause in clauses {
-    clause.contract.kind is :owned and rights.covers(clause, sold)
+    clause.contract.kind.is_owned() and rights.covers(clause, sold)
+  }
+
+  claim if standing.status is :available {
+    any clause in clauses {
+      clause.contract.kind is :owned_exclusively and rights.covers(clause, sold)
+    }
   }
 
   claim every clause in clauses {
-    if rights.covers(clause, sold) and clause.contract.kind is not :owned {
+    if rights.covers(clause, sold) and not clause.contract.kind.is_owned() {
       clause.contract.kind is :nonexclusive and standing.status is :nonexclusive_only
     }
   }

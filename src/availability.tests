@@ -29,7 +29,7 @@ fn shown(clauses: [Clause]) -> List<Text> {
 
 test "a grant takes its own corner, and its group's, and leaves the rest" {
   expect shown([
-    clause(:owned, "O", 0, 9, [0, 1], [0, 1], [0, 1]),
+    clause(:owned_exclusively, "O", 0, 9, [0, 1], [0, 1], [0, 1]),
     clause(:exclusive, "X", 0, 9, [1], [0], [1]),
   ])
     == [
@@ -45,10 +45,10 @@ test "a grant takes its own corner, and its group's, and leaves the rest" {
 
 test "rights that were bought in pieces are reported together" {
   expect shown([
-    clause(:owned, "A", 0, 9, [0], [0, 1], [0, 1]),
-    clause(:owned, "B", 0, 9, [1], [0], [0, 1]),
-    clause(:owned, "C", 0, 9, [1], [1], [0]),
-    clause(:owned, "D", 0, 9, [1], [1], [1]),
+    clause(:owned_exclusively, "A", 0, 9, [0], [0, 1], [0, 1]),
+    clause(:owned_exclusively, "B", 0, 9, [1], [0], [0, 1]),
+    clause(:owned_exclusively, "C", 0, 9, [1], [1], [0]),
+    clause(:owned_exclusively, "D", 0, 9, [1], [1], [1]),
   ]) == ["[0, 1, 2] [0, 1] [0, 1] available"]
 }
 

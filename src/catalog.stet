@@ -31,7 +31,7 @@ pub fn parse(sources: Sources) -> Catalog {
   clauses_by_title = List.filled(known.titles.singles.size, List<Clause>())
   var catalog = Catalog { known, clauses_by_title }
 
-  sheet.each_row(:owned, sources.owned, clause_columns, row => catalog.add(row, :owned))
+  sheet.each_row(:owned, sources.owned, clause_columns, row => catalog.add(row, owned_kind(row)))
   sheet.each_row(:grants, sources.grants, clause_columns + ["buyer", "type"], row => {
     catalog.add(row, grant_kind(cell(row, "type")), required(row, "buyer"))
   })
@@ -109,6 +109,15 @@ fn required(row: csv.Reader, column: Str) -> Text {
 
 fn selection(row: csv.Reader, column: Str, among: Names) -> BitSet {
   among.select(required(row, column))
+}
+
+// The type column is optional in owned.csv.
+fn owned_kind(row: csv.Reader) -> Kind {
+  if not row.names.has("type") or grant_kind(cell(row, "type")) is :exclusive {
+    :owned_exclusively
+  } else {
+    :owned_nonexclusively
+  }
 }
 
 fn grant_kind(word: Str) -> Kind {

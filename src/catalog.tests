@@ -23,7 +23,7 @@ test "each row becomes a clause of its title" {
   [[holdback], [owned, grant]] = catalog.clauses_by_title else panic("the rows are misplaced")
   expect holdback.contract.value == Contract { kind: :holdback, name: "H" }
   expect holdback.period == Period { first: 1, last: 1 }
-  expect owned.contract.value == Contract { kind: :owned, name: "O" }
+  expect owned.contract.value == Contract { kind: :owned_exclusively, name: "O" }
   expect owned.period == Period { first: 0, last: rights.last_day }
   expect grant.contract.value == Contract { kind: :nonexclusive, name: "G", buyer: "Kino" }
   expect grant.countries.list() == [1]

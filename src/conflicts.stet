@@ -32,7 +32,7 @@ pub spec fn rules_out(promise: Frozen<Contract>, grant: Frozen<Contract>) -> Boo
   is_grant(grant) and match promise.kind {
     :holdback => true
     :exclusive => names.key(promise.buyer) != names.key(grant.buyer)
-    :owned | :nonexclusive => false
+    :owned_exclusively | :owned_nonexclusively | :nonexclusive => false
   }
 }
 
@@ -57,7 +57,7 @@ pub spec fn can_be_honored(clauses: [Clause]) -> Bool {
 }
 
 pub spec fn can_deliver(clauses: [Clause], buyer: Str, right: Right) -> Bool {
-  rights.is_under(clauses, :owned, right)
+  rights.is_owned(clauses, right)
     and not rights.is_under(clauses, :holdback, right)
     and every other in clauses {
       if other.contract.kind is :exclusive and rights.covers(other, right) {
@@ -113,8 +113,9 @@ fn clashes(clauses: [Clause]) -> List<Clash> {
 fn is_clash(a: Clause, b: Clause) -> Bool {
   claim result == contradict(a, b)
 
+  if a.contract.kind.is_owned() or b.contract.kind.is_owned() { return false }
   match (a.contract.kind, b.contract.kind) {
-    (:owned, _) | (_, :owned) | (:holdback, :holdback) | (:nonexclusive, :nonexclusive) => false
+    (:holdback, :holdback) | (:nonexclusive, :nonexclusive) => false
     (:holdback, _) | (_, :holdback) => overlaps(a, b)
     else => overlaps(a, b) and names.key(a.contract.buyer) != names.key(b.contract.buyer)
   }
@@ -170,7 +171,7 @@ pub spec fn is_overreach(clauses: [Clause], grant: Size, right: Right) -> Bool {
   grant < clauses.size
     and is_grant(clauses[grant].contract)
     and rights.covers(clauses[grant], right)
-    and not rights.is_under(clauses, :owned, right)
+    and not rights.is_owned(clauses, right)
 }
 
 pub spec fn is_flagged(found: [Overreach], grant: Size, right: Right) -> Bool {
@@ -188,7 +189,7 @@ pub spec fn are_overreaches(found: [Overreach], clauses: [Clause]) -> Bool {
 fn overreaches(clauses: [Clause]) -> List<Overreach> {
   claim are_overreaches(result, clauses)
 
-  owned = clauses.filter(clause => clause.contract.kind is :owned)
+  owned = all_owned(clauses)
   var found = List<Overreach>()
   for grant, clause in clauses {
     invariant every at: Size {
@@ -197,12 +198,24 @@ fn overreaches(clauses: [Clause]) -> List<Overreach> {
       }
     }
 
-    if clause.contract.kind is :owned | :holdback { continue }
+    if clause.contract.kind is not :exclusive | :nonexclusive { continue }
     parts = unowned_parts(owned, clause)
     found.append(parts.map(extent => Overreach { grant, extent }))
   }
 
   found
+}
+
+// The rows of what's owned, all made one kind, so that their types don't split up a flag.
+fn all_owned(clauses: [Clause]) -> List<Clause> {
+  claim every right: Right {
+    rights.is_owned(result, right) == rights.is_owned(clauses, right)
+  }
+
+  contract = Frozen.of(Contract { kind: :owned_exclusively, name: "" })
+  clauses
+    .filter(clause => clause.contract.kind.is_owned())
+    .map(clause => Clause { ..clause, contract })
 }
 
 fn unowned_parts(owned: [Clause], grant: Clause) -> List<Extent> {

@@ -37,9 +37,9 @@ test "a buyer doesn't shut itself out" {
 
 test "a grant is flagged for just the corner that isn't owned" {
   found = overreaches([
-    clause(:owned, "A", 0, 9, [3], [1, 70], [0, 1]),
-    clause(:owned, "B", 0, 9, [200], [1], [0, 1]),
-    clause(:owned, "C", 0, 9, [200], [70], [0]),
+    clause(:owned_exclusively, "A", 0, 9, [3], [1, 70], [0, 1]),
+    clause(:owned_exclusively, "B", 0, 9, [200], [1], [0, 1]),
+    clause(:owned_exclusively, "C", 0, 9, [200], [70], [0]),
     clause(:exclusive, "G", 2, 5, [3, 200], [1, 70], [0, 1]),
   ])
   [Overreach { grant: 3, extent }] = found else panic("one part of the grant isn't owned")
@@ -50,11 +50,21 @@ test "a grant is flagged for just the corner that isn't owned" {
 
 test "a grant may span several acquisitions, but not a gap between them" {
   found = overreaches([
-    clause(:owned, "A", 0, 3),
-    clause(:owned, "B", 4, 6),
-    clause(:owned, "C", 8, 9),
+    clause(:owned_exclusively, "A", 0, 3),
+    clause(:owned_exclusively, "B", 4, 6),
+    clause(:owned_exclusively, "C", 8, 9),
     clause(:nonexclusive, "G", 0, 9),
     clause(:holdback, "H", 20, 30),
   ])
   expect found.map(one => (one.grant, one.extent.period)) == [(3, Period { first: 7, last: 7 })]
+}
+
+test "how the rest is owned doesn't split a flag for what isn't" {
+  found = overreaches([
+    clause(:owned_exclusively, "A", 0, 4, [0]),
+    clause(:owned_nonexclusively, "B", 0, 4, [1]),
+    clause(:exclusive, "G", 0, 9, [0, 1]),
+  ])
+  expect found.map(one => (one.extent.countries.list(), one.extent.period))
+    == [([0, 1], Period { first: 5, last: 9 })]
 }

@@ -8,7 +8,7 @@ spec fn is_in_any(extents: [Extent], right: Right) -> Bool {
 
 spec fn is_beyond(owned: [Clause], grant: Clause, right: Right) -> Bool {
   opaque
-  rights.covers(grant, right) and not rights.is_under(owned, :owned, right)
+  rights.covers(grant, right) and not rights.is_owned(owned, right)
 }
 
 spec fn is_gap(windows: [Window], day: Int) -> Bool {
@@ -53,8 +53,7 @@ proof fn gap_is_unowned(windows: [Window], owned: [Clause], period: Period, righ
     right.medium,
     period,
   )
-  claim is_gap(windows, right.day)
-    == (period.has(right.day) and not rights.is_under(owned, :owned, right))
+  claim is_gap(windows, right.day) == (period.has(right.day) and not rights.is_owned(owned, right))
 
   no_day_is_skipped(windows, period.first, period.last, right.day)
 }
@@ -70,13 +69,13 @@ proof fn shown_gap_is_unowned(
     == (query.languages.has(right.language)
       and query.media.has(right.medium)
       and query.period.has(right.day)
-      and not rights.is_under(owned, :owned, right))
+      and not rights.is_owned(owned, right))
 
   prove every languages in answer {
     every media in languages.answer {
       if languages.ids.has(right.language) and media.ids.has(right.medium) {
         is_gap(media.answer, right.day)
-          == (query.period.has(right.day) and not rights.is_under(owned, :owned, right))
+          == (query.period.has(right.day) and not rights.is_owned(owned, right))
       }
     }
   } by {

@@ -70,7 +70,8 @@ pub fn of_day(day: rights.Day) -> Text { "{time.Date.from_day_number(day)}" }
 
 pub fn of_contract(contract: Frozen<Contract>) -> Text {
   match contract.kind {
-    :owned | :holdback => "{contract.name} ({contract.kind.name})"
+    :owned_exclusively | :owned_nonexclusively => "{contract.name} (owned)"
+    :holdback => "{contract.name} (holdback)"
     :exclusive | :nonexclusive => "{contract.name} ({contract.kind.name} to {contract.buyer})"
   }
 }

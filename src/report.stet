@@ -62,9 +62,9 @@ fn cite(clause: Clause) -> Text {
 }
 
 table file_of(kind: Kind) -> sheet.File {
-  :owned                      => :owned
-  :holdback                   => :holdbacks
-  :exclusive or :nonexclusive => :grants
+  :owned_exclusively or :owned_nonexclusively => :owned
+  :holdback                                   => :holdbacks
+  :exclusive or :nonexclusive                 => :grants
 }
 
 fn write_rights<E>(known: Vocabulary, clauses: [Clause], asked: Request, add: fn([u8]) fails E) {
@@ -112,6 +112,7 @@ fn of_window(window: Window) -> Text? {
   dates = labels.of_period(window.period).pad_end("2027-01-01 to 2027-12-31".size)
   var reasons = window.standing.blockers.map(labels.of_contract)
   if not window.standing.is_wholly_owned { reasons.push("not owned in every country") }
+  if window.standing.lacks_exclusivity { reasons.push("not owned exclusively") }
   if reasons.is_empty() { return "{dates}  {status}" }
   "{dates}  {status.pad_end("nonexclusive only".size)}  {reasons.join("; ")}"
 }

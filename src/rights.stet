@@ -18,7 +18,10 @@ pub const all_time = Period { first: first_day, last: last_day }
 
 pub fn Period.has(self, day: Int) -> Bool { @first <= day <= @last }
 
-pub type Kind = owned | holdback | exclusive | nonexclusive
+// The last two are grants.
+pub type Kind = owned_exclusively | owned_nonexclusively | holdback | exclusive | nonexclusive
+
+pub fn Kind.is_owned(self) -> Bool { self is :owned_exclusively | :owned_nonexclusively }
 
 // Only a grant has a buyer. For the other kinds it's empty.
 pub data Contract { kind: Kind, name: Text, buyer: Text = "" }
@@ -47,17 +50,27 @@ pub spec fn is_under(clauses: [Clause], kind: Kind, right: Right) -> Bool {
   any clause in clauses { clause.contract.kind == kind and covers(clause, right) }
 }
 
+pub spec fn is_owned(clauses: [Clause], right: Right) -> Bool {
+  is_under(clauses, :owned_exclusively, right) or is_under(clauses, :owned_nonexclusively, right)
+}
+
+pub spec fn lacks_exclusivity(clauses: [Clause], right: Right) -> Bool {
+  is_owned(clauses, right) and not is_under(clauses, :owned_exclusively, right)
+}
+
 pub spec fn is_sellable(clauses: [Clause], right: Right) -> Bool {
-  is_under(clauses, :owned, right)
+  is_owned(clauses, right)
     and not is_under(clauses, :holdback, right)
     and not is_under(clauses, :exclusive, right)
 }
 
 pub spec fn is_sellable_exclusively(clauses: [Clause], right: Right) -> Bool {
-  is_sellable(clauses, right) and not is_under(clauses, :nonexclusive, right)
+  is_sellable(clauses, right)
+    and is_under(clauses, :owned_exclusively, right)
+    and not is_under(clauses, :nonexclusive, right)
 }
 
 pub spec fn is_in_the_way(clauses: [Clause], contract: Frozen<Contract>, right: Right) -> Bool {
-  contract.kind is not :owned
+  not contract.kind.is_owned()
     and any clause in clauses { clause.contract == contract and covers(clause, right) }
 }

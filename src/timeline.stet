@@ -13,7 +13,12 @@ pub type Status =
   | blocked
   | unowned
 
-pub data Standing { status: Status, is_wholly_owned: Bool, blockers: List<Frozen<Contract>> }
+pub data Standing {
+  status: Status,
+  is_wholly_owned: Bool,
+  lacks_exclusivity: Bool,  // One of its countries is owned, but only nonexclusively.
+  blockers: List<Frozen<Contract>>,
+}
 
 pub data Window { period: Period, standing: Standing }
 
@@ -23,8 +28,22 @@ pub spec fn binds(clauses: [Clause], stack: [Size], kind: Kind, day: Day) -> Boo
   }
 }
 
+pub spec fn is_owned(clauses: [Clause], stack: [Size], day: Day) -> Bool {
+  binds(clauses, stack, :owned_exclusively, day)
+    or binds(clauses, stack, :owned_nonexclusively, day)
+}
+
+pub spec fn lacks_exclusivity(clauses: [Clause], stack: [Size], day: Day) -> Bool {
+  is_owned(clauses, stack, day) and not binds(clauses, stack, :owned_exclusively, day)
+}
+
+// Others have the right too, or may be given it by whoever we had it from.
+pub spec fn is_shared(clauses: [Clause], stack: [Size], day: Day) -> Bool {
+  binds(clauses, stack, :nonexclusive, day) or lacks_exclusivity(clauses, stack, day)
+}
+
 pub spec fn is_free(clauses: [Clause], stack: [Size], day: Day) -> Bool {
-  binds(clauses, stack, :owned, day)
+  is_owned(clauses, stack, day)
     and not binds(clauses, stack, :holdback, day)
     and not binds(clauses, stack, :exclusive, day)
 }
@@ -35,7 +54,7 @@ pub spec fn is_blocker(
   contract: Frozen<Contract>,
   day: Day,
 ) -> Bool {
-  contract.kind is not :owned and any at in stack {
+  not contract.kind.is_owned() and any at in stack {
     at < clauses.size and clauses[at].contract == contract and clauses[at].period.has(day)
   }
 }
@@ -43,11 +62,11 @@ pub spec fn is_blocker(
 pub spec fn is_status(status: Status, clauses: [Clause], stacks: [Stack], day: Day) -> Bool {
   all_free = every stack in stacks { is_free(clauses, stack, day) }
   any_free = any stack in stacks { is_free(clauses, stack, day) }
-  is_shared = any stack in stacks { binds(clauses, stack, :nonexclusive, day) }
-  any_owned = any stack in stacks { binds(clauses, stack, :owned, day) }
+  any_shared = any stack in stacks { is_shared(clauses, stack, day) }
+  any_owned = any stack in stacks { is_owned(clauses, stack, day) }
   match status {
-    :available => all_free and not is_shared
-    :nonexclusive_only => all_free and is_shared
+    :available => all_free and not any_shared
+    :nonexclusive_only => all_free and any_shared
     :in_part_only => any_free and not all_free
     :blocked => any_owned and not any_free
     :unowned => not any_owned
@@ -67,9 +86,11 @@ pub spec fn are_blockers(
 
 pub spec fn is_standing(standing: Standing, clauses: [Clause], stacks: [Stack], day: Day) -> Bool {
   opaque
-  all_owned = every stack in stacks { binds(clauses, stack, :owned, day) }
+  all_owned = every stack in stacks { is_owned(clauses, stack, day) }
+  any_lacking = any stack in stacks { lacks_exclusivity(clauses, stack, day) }
   is_status(standing.status, clauses, stacks, day)
     and standing.is_wholly_owned == all_owned
+    and standing.lacks_exclusivity == any_lacking
     and are_blockers(standing.blockers, clauses, stacks, day)
 }
 
@@ -170,23 +191,31 @@ fn standing_on(clauses: [Clause], stacks: [Stack], day: Day) -> Standing {
   Standing {
     status: whole_status(statuses),
     is_wholly_owned: not statuses.has(:unowned),
+    lacks_exclusivity: stacks.any(stack => ownership(clauses, stack, day) is :nonexclusive),
     blockers: blockers_on(clauses, stacks, day),
   }
 }
 
 fn country_status(clauses: [Clause], stack: Stack, day: Day) -> Status {
   claim result.is_on_offer() == is_free(clauses, stack, day)
-  claim (result is :unowned) == not binds(clauses, stack, :owned, day)
+  claim (result is :unowned) == not is_owned(clauses, stack, day)
   claim if result.is_on_offer() {
-    (result is :nonexclusive_only) == binds(clauses, stack, :nonexclusive, day)
+    (result is :nonexclusive_only) == is_shared(clauses, stack, day)
   }
 
   status_under(
-    is_in_force(clauses, stack, :owned, day),
+    ownership(clauses, stack, day),
     is_in_force(clauses, stack, :holdback, day),
     is_in_force(clauses, stack, :exclusive, day),
     is_in_force(clauses, stack, :nonexclusive, day),
   )
+}
+
+type Ownership = unowned | nonexclusive | exclusive
+
+fn ownership(clauses: [Clause], stack: Stack, day: Day) -> Ownership {
+  if is_in_force(clauses, stack, :owned_exclusively, day) { return :exclusive }
+  if is_in_force(clauses, stack, :owned_nonexclusively, day) { :nonexclusive } else { :unowned }
 }
 
 fn is_in_force(clauses: [Clause], stack: Stack, kind: Kind, day: Day) -> Bool {
@@ -195,12 +224,18 @@ fn is_in_force(clauses: [Clause], stack: Stack, kind: Kind, day: Day) -> Bool {
   stack.any(at => clauses[at].contract.kind == kind and clauses[at].period.has(day))
 }
 
-table status_under(owned: Bool, holdback: Bool, exclusive: Bool, nonexclusive: Bool) -> Status {
-  false | _     | _     | _     => :unowned
-  true  | true  | _     | _     => :blocked
-  true  | false | true  | _     => :blocked
-  true  | false | false | true  => :nonexclusive_only
-  true  | false | false | false => :available
+table status_under(
+  owned: Ownership,
+  holdback: Bool,
+  exclusive: Bool,
+  nonexclusive: Bool,
+) -> Status {
+  :unowned      | _     | _     | _     => :unowned
+  _             | true  | _     | _     => :blocked
+  _             | false | true  | _     => :blocked
+  :nonexclusive | false | false | _     => :nonexclusive_only
+  :exclusive    | false | false | true  => :nonexclusive_only
+  :exclusive    | false | false | false => :available
 }
 
 fn Status.is_on_offer(self) -> Bool { self is :available | :nonexclusive_only }
@@ -220,7 +255,7 @@ fn blockers_on(clauses: [Clause], stacks: [Stack], day: Day) -> List<Frozen<Cont
   for stack in stacks {
     for at in stack {
       clause = clauses[at]
-      if clause.contract.kind is not :owned and clause.period.has(day) {
+      if not clause.contract.kind.is_owned() and clause.period.has(day) {
         blockers.push(clause.contract)
       }
     }
