@@ -280,3 +280,30 @@ test "an empty or unknown type in owned.csv stops the report" with scenarios {
     expect run_on("", owned) == CommandResult { exit_code: 2, stderr }
   })
 }
+
+test "an exclusive grant of a right that's owned only nonexclusively is flagged" with scenarios {
+  owned = """
+    {columns},type
+    A-1,Night Ferry,Belgium,French,streaming,2027-01-01,2028-12-31,exclusive
+    A-2,Night Ferry,Netherlands,French,streaming,2027-01-01,2029-12-31,non-exclusive
+    """
+  grants = "G-1,Night Ferry,Lowlands,French,streaming,2028-01-01,2028-06-30,Kino,exclusive"
+  stdout = """
+    == Night Ferry ==
+
+      CONFLICT: G-1 (exclusive to Kino) at grants.csv:2 grants what isn't owned exclusively
+        in Netherlands | French | streaming | 2028-01-01 to 2028-06-30
+
+      Groups: Lowlands
+        Languages: French | Media: streaming
+          2027-01-01 to 2027-12-31  nonexclusive only  not owned exclusively
+          2028-01-01 to 2028-06-30  blocked            G-1 (exclusive to Kino); not owned exclusively
+          2028-07-01 to 2028-12-31  nonexclusive only  not owned exclusively
+          2029-01-01 to 2029-12-31  in part only       not owned in every country; not owned exclusively
+
+    """
+  stderr = "avails: the contracts have 1 contradiction, marked CONFLICT in the report\n"
+  with_example(() => {
+    expect run_on("--by group", owned, grants) == CommandResult { exit_code: 1, stdout, stderr }
+  })
+}
