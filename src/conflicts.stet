@@ -50,18 +50,19 @@ pub spec fn can_be_honored(clauses: [Clause]) -> Bool {
   every grant in clauses {
     every right: Right {
       if is_grant(grant.contract) and rights.covers(grant, right) {
-        can_deliver(clauses, grant.contract.buyer, right)
+        can_deliver(clauses, grant.contract, right)
       }
     }
   }
 }
 
-pub spec fn can_deliver(clauses: [Clause], buyer: Str, right: Right) -> Bool {
+pub spec fn can_deliver(clauses: [Clause], grant: Frozen<Contract>, right: Right) -> Bool {
   rights.is_owned(clauses, right)
+    and (if grant.kind is :exclusive { rights.is_under(clauses, :owned_exclusively, right) })
     and not rights.is_under(clauses, :holdback, right)
     and every other in clauses {
       if other.contract.kind is :exclusive and rights.covers(other, right) {
-        names.key(other.contract.buyer) == names.key(buyer)
+        names.key(other.contract.buyer) == names.key(grant.buyer)
       }
     }
 }

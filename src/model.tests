@@ -266,6 +266,8 @@ fn World.modeled(self, all_rows: [Row], title: Str, places: [Text], asked: Quest
     for right in grant.rights {
       if not is_owned(rows, right) {
         findings.conflicts.add("{grant.citation()} grants what isn't owned: {right}")
+      } else if grant.kind == "exclusive" and not is_under(rows, "owned exclusively", right) {
+        findings.conflicts.add("{grant.citation()} grants what isn't owned exclusively: {right}")
       }
 
       for other in rows {
@@ -300,6 +302,11 @@ fn World.read_section(self, section: Str) -> Findings {
     } else if line.strip_prefix("Languages: ") is some(lists) {
       scope = lists.split_text(" | Media: ").list()
     } else if line.strip_prefix("CONFLICT: ") is some(summary) {
+      // Grants of what isn't owned exclusively come last.
+      if parties.any(party => party.ends_with("owned exclusively")) {
+        expect summary.ends_with("owned exclusively")
+      }
+
       parties = summary.split_text(" overlaps ").map(party => "{party}")
     } else if line.strip_prefix("in ") is some(extent) {
       lists = extent.split_text(" | ").list()
