@@ -165,58 +165,95 @@ fn intersection(take a: BitSet, b: BitSet) -> BitSet {
   a
 }
 
-// Rights that were granted without being owned. `grant` is a position among the title's clauses.
-pub data Overreach { grant: Size, extent: Extent }
+// What a grant promises that we don't have. Only a right that's owned can lack exclusivity.
+pub type Lack = ownership | exclusivity
 
-pub spec fn is_overreach(clauses: [Clause], grant: Size, right: Right) -> Bool {
-  grant < clauses.size
-    and is_grant(clauses[grant].contract)
-    and rights.covers(clauses[grant], right)
-    and not rights.is_owned(clauses, right)
+// Rights that were granted without being owned, or granted exclusively without being owned so.
+// `grant` is a position among the title's clauses.
+pub data Overreach { grant: Size, lack: Lack, extent: Extent }
+
+pub spec fn is_overreach(clauses: [Clause], grant: Size, lack: Lack, right: Right) -> Bool {
+  grant < clauses.size and rights.covers(clauses[grant], right) and match lack {
+    :ownership => is_grant(clauses[grant].contract) and not rights.is_owned(clauses, right)
+    :exclusivity =>
+      clauses[grant].contract.kind is :exclusive and rights.lacks_exclusivity(clauses, right)
+  }
 }
 
-pub spec fn is_flagged(found: [Overreach], grant: Size, right: Right) -> Bool {
-  any overreach in found { overreach.grant == grant and is_in(overreach.extent, right) }
+pub spec fn is_flagged(found: [Overreach], grant: Size, lack: Lack, right: Right) -> Bool {
+  any overreach in found {
+    overreach.grant == grant and overreach.lack == lack and is_in(overreach.extent, right)
+  }
 }
 
 pub spec fn are_overreaches(found: [Overreach], clauses: [Clause]) -> Bool {
   every grant: Size {
-    every right: Right {
-      is_flagged(found, grant, right) == is_overreach(clauses, grant, right)
+    every lack: Lack {
+      every right: Right {
+        is_flagged(found, grant, lack, right) == is_overreach(clauses, grant, lack, right)
+      }
     }
   }
 }
 
+// Those that lack exclusivity come last.
 fn overreaches(clauses: [Clause]) -> List<Overreach> {
   claim are_overreaches(result, clauses)
 
-  owned = all_owned(clauses)
+  owned = clauses.filter(clause => clause.contract.kind.is_owned())
+  of_one_kind = owned.map(row => Clause { ..row, contract: stand_in() })
   var found = List<Overreach>()
   for grant, clause in clauses {
     invariant every at: Size {
-      every right: Right {
-        is_flagged(found, at, right) == (at < grant and is_overreach(clauses, at, right))
+      every lack: Lack {
+        every right: Right {
+          is_flagged(found, at, lack, right)
+            == (at < grant and is_overreach(clauses, at, lack, right))
+        }
       }
     }
 
     if clause.contract.kind is not :exclusive | :nonexclusive { continue }
-    parts = unowned_parts(owned, clause)
-    found.append(parts.map(extent => Overreach { grant, extent }))
+    unowned = unowned_parts(of_one_kind, clause)
+    found.append(unowned.map(extent => Overreach { grant, lack: :ownership, extent }))
+    if clause.contract.kind is :exclusive {
+      parts = parts_lacking_exclusivity(owned, clause, unowned)
+      found.append(parts.map(extent => Overreach { grant, lack: :exclusivity, extent }))
+    }
   }
 
+  found.sort_by(overreach => Int(overreach.lack))
   found
 }
 
-// The rows of what's owned, all made one kind, so that their types don't split up a flag.
-fn all_owned(clauses: [Clause]) -> List<Clause> {
-  claim every right: Right {
-    rights.is_owned(result, right) == rights.is_owned(clauses, right)
+// The rows given to `unowned_parts` have to be of one kind, or it splits a flag where they differ.
+fn stand_in() -> Frozen<Contract> { Frozen.of(Contract { kind: :owned_exclusively, name: "" }) }
+
+// Returns what's left of the grant without the exclusive rows, and without its `unowned` parts.
+fn parts_lacking_exclusivity(owned: [Clause], grant: Clause, unowned: [Extent]) -> List<Extent> {
+  claim if (every right: Right { is_in_any(unowned, right) == is_beyond(owned, grant, right) }) {
+    every right: Right {
+      is_in_any(result, right)
+        == (rights.covers(grant, right) and rights.lacks_exclusivity(owned, right))
+    }
   }
 
-  contract = Frozen.of(Contract { kind: :owned_exclusively, name: "" })
-  clauses
-    .filter(clause => clause.contract.kind.is_owned())
-    .map(clause => Clause { ..clause, contract })
+  // Most grants meet no such row, and needn't be gone through again.
+  if not owned.any(row => row.contract.kind is :owned_nonexclusively and overlaps(row, grant)) {
+    return []
+  }
+
+  exclusive = owned.filter(row => row.contract.kind is :owned_exclusively)
+  flagged = unowned.map(part => Clause {
+    contract: stand_in(),
+    line: grant.line,
+    countries: part.countries,
+    languages: part.languages,
+    media: part.media,
+    period: part.period,
+  })
+
+  unowned_parts(exclusive + flagged, grant)
 }
 
 fn unowned_parts(owned: [Clause], grant: Clause) -> List<Extent> {

@@ -42,7 +42,8 @@ test "a grant is flagged for just the corner that isn't owned" {
     clause(:owned_exclusively, "C", 0, 9, [200], [70], [0]),
     clause(:exclusive, "G", 2, 5, [3, 200], [1, 70], [0, 1]),
   ])
-  [Overreach { grant: 3, extent }] = found else panic("one part of the grant isn't owned")
+  [Overreach { grant: 3, lack: :ownership, extent }] =
+    found else panic("one part of the grant isn't owned")
   expect (extent.countries.list(), extent.languages.list(), extent.media.list())
     == ([200], [70], [1])
   expect extent.period == Period { first: 2, last: 5 }
@@ -59,12 +60,28 @@ test "a grant may span several acquisitions, but not a gap between them" {
   expect found.map(one => (one.grant, one.extent.period)) == [(3, Period { first: 7, last: 7 })]
 }
 
+fn shown(found: [Overreach]) -> List<Text> {
+  found.map(one => {
+    period = one.extent.period
+    "{one.grant} {one.lack.name} {one.extent.countries.list()} {period.first}-{period.last}"
+  })
+}
+
 test "how the rest is owned doesn't split a flag for what isn't" {
   found = overreaches([
     clause(:owned_exclusively, "A", 0, 4, [0]),
     clause(:owned_nonexclusively, "B", 0, 4, [1]),
     clause(:exclusive, "G", 0, 9, [0, 1]),
   ])
-  expect found.map(one => (one.extent.countries.list(), one.extent.period))
-    == [([0, 1], Period { first: 5, last: 9 })]
+  expect shown(found) == ["2 ownership [0, 1] 5-9", "2 exclusivity [1] 0-4"]
+}
+
+test "a flag for exclusivity is in one piece, and comes after those for what isn't owned" {
+  found = overreaches([
+    clause(:owned_nonexclusively, "A", 0, 4, [0, 1]),
+    clause(:owned_exclusively, "B", 5, 9, [0]),
+    clause(:exclusive, "X", 0, 9, [0, 1]),
+    clause(:nonexclusive, "N", 0, 5, [1]),
+  ])
+  expect shown(found) == ["2 ownership [1] 5-9", "3 ownership [1] 5-5", "2 exclusivity [0, 1] 0-4"]
 }

@@ -91,7 +91,9 @@ proof fn clash_breaks_a_promise(clauses: [Clause], clash: Clash) {
 
 proof fn overreach_breaks_a_promise(clauses: [Clause], overreach: Overreach) {
   require every right: Right {
-    if is_in(overreach.extent, right) { is_overreach(clauses, overreach.grant, right) }
+    if is_in(overreach.extent, right) {
+      is_overreach(clauses, overreach.grant, overreach.lack, right)
+    }
   }
 
   claim not can_be_honored(clauses)

@@ -3,7 +3,7 @@
 import bitset { BitSet }
 import printf
 import ./availability { ByLanguage }
-import ./conflicts { Extent }
+import ./conflicts { Extent, Lack }
 import ./labels
 import ./request { Request }
 import ./rights { Clause, Id, Kind }
@@ -40,10 +40,15 @@ fn conflict_flags(known: Vocabulary, clauses: [Clause]) -> List<Text> {
   })
 
   overreaches = found.overreaches.map(overreach => {
-    flag(known, "{cite(clauses[overreach.grant])} grants what isn't owned", overreach.extent)
+    flag(known, "{cite(clauses[overreach.grant])} {charge(overreach.lack)}", overreach.extent)
   })
 
   clashes + overreaches
+}
+
+table charge(lack: Lack) -> Str {
+  :ownership   => "grants what isn't owned"
+  :exclusivity => "grants what isn't owned exclusively"
 }
 
 fn flag(known: Vocabulary, summary: Str, extent: Extent) -> Text {
