@@ -27,10 +27,10 @@ pub spec fn is_grant(contract: Frozen<Contract>) -> Bool {
   contract.kind is :exclusive | :nonexclusive
 }
 
-// A holdback rules out every grant of a right, and an exclusive grant those to other buyers.
+// A holdback rules out other contracts' grants, and an exclusive grant those to other buyers.
 pub spec fn rules_out(promise: Frozen<Contract>, grant: Frozen<Contract>) -> Bool {
   is_grant(grant) and match promise.kind {
-    :holdback => true
+    :holdback => names.key(promise.name) != names.key(grant.name)
     :exclusive => names.key(promise.buyer) != names.key(grant.buyer)
     :owned_exclusively | :owned_nonexclusively | :nonexclusive => false
   }
@@ -45,7 +45,8 @@ pub spec fn contradict(a: Clause, b: Clause) -> Bool {
   (rules_out(a.contract, b.contract) or rules_out(b.contract, a.contract)) and share_a_right(a, b)
 }
 
-// Every buyer can have what it was promised, and no promise to anyone else is broken.
+// Every buyer can have what it was promised, and no promise to anyone else is broken. A grant
+// gives way to its own contract's holdback.
 pub spec fn can_be_honored(clauses: [Clause]) -> Bool {
   every grant in clauses {
     every right: Right {
@@ -59,7 +60,11 @@ pub spec fn can_be_honored(clauses: [Clause]) -> Bool {
 pub spec fn can_deliver(clauses: [Clause], grant: Frozen<Contract>, right: Right) -> Bool {
   rights.is_owned(clauses, right)
     and (if grant.kind is :exclusive { rights.is_under(clauses, :owned_exclusively, right) })
-    and not rights.is_under(clauses, :holdback, right)
+    and (every other in clauses {
+      if other.contract.kind is :holdback and rights.covers(other, right) {
+        names.key(other.contract.name) == names.key(grant.name)
+      }
+    })
     and every other in clauses {
       if other.contract.kind is :exclusive and rights.covers(other, right) {
         names.key(other.contract.buyer) == names.key(grant.buyer)
@@ -117,7 +122,8 @@ fn is_clash(a: Clause, b: Clause) -> Bool {
   if a.contract.kind.is_owned() or b.contract.kind.is_owned() { return false }
   match (a.contract.kind, b.contract.kind) {
     (:holdback, :holdback) | (:nonexclusive, :nonexclusive) => false
-    (:holdback, _) | (_, :holdback) => overlaps(a, b)
+    (:holdback, _) | (_, :holdback) =>
+      overlaps(a, b) and names.key(a.contract.name) != names.key(b.contract.name)
     else => overlaps(a, b) and names.key(a.contract.buyer) != names.key(b.contract.buyer)
   }
 }

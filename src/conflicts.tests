@@ -35,6 +35,25 @@ test "a buyer doesn't shut itself out" {
   expect clashes(renewed).is_empty()
 }
 
+test "a holdback clashes with every grant but its own contract's" {
+  kind: Kind = each(:exclusive, :nonexclusive)
+  holdback = clause(:holdback, "Été 1", 0, 5)
+  own = clause(kind, each("Été 1", " ÉTÉ  1"), 0, 9, buyer: "Kino")
+  expect not is_clash(holdback, own) and not is_clash(own, holdback)
+  expect is_clash(holdback, clause(kind, "Été 2", 0, 9, buyer: "Kino"))
+}
+
+test "a contract's own holdback excuses its grant from nothing else" {
+  found = find([
+    clause(:owned_nonexclusively, "A", 3, 9),
+    clause(:exclusive, "G", 0, 5, buyer: "Ann"),
+    clause(:holdback, "G", 0, 5),
+    clause(:holdback, "H", 0, 5),
+  ])
+  expect found.clashes == [Clash { first: 1, second: 3 }]
+  expect found.overreaches.map(one => one.lack) == [:ownership, :exclusivity]
+}
+
 test "a grant is flagged for just the corner that isn't owned" {
   found = overreaches([
     clause(:owned_exclusively, "A", 0, 9, [3], [1, 70], [0, 1]),

@@ -307,3 +307,48 @@ test "an exclusive grant of a right that's owned only nonexclusively is flagged"
     expect run_on("--by group", owned, grants) == CommandResult { exit_code: 1, stdout, stderr }
   })
 }
+
+const owned_in_belgium = "{columns}\nA-1,Night Ferry,Belgium,French,streaming,2027-01-01,2030-12-31"
+
+test "a contract's own holdback is no conflict, and both are named" with scenarios {
+  grants = "G-1,Night Ferry,Belgium,French,streaming,2027-01-01,2028-12-31,Kino,exclusive"
+  holdbacks = "G-1,Night Ferry,Belgium,French,streaming,2027-01-01,2027-06-30"
+  stdout = """
+    == Night Ferry ==
+
+      Countries: Belgium
+        Languages: French | Media: streaming
+          2027-01-01 to 2027-06-30  blocked            G-1 (holdback); G-1 (exclusive to Kino)
+          2027-07-01 to 2028-12-31  blocked            G-1 (exclusive to Kino)
+          2029-01-01 to 2030-12-31  available
+
+    """
+  with_example(() => {
+    expect run_on("", owned_in_belgium, grants, holdbacks) == CommandResult { stdout }
+  })
+}
+
+test "a holdback contradicts another contract's grant, even to the same buyer" with scenarios {
+  grants = """
+    G-1,Night Ferry,Belgium,French,streaming,2027-01-01,2028-12-31,Kino,nonexclusive
+    G-2,Night Ferry,Belgium,French,streaming,2027-06-30,2028-12-31,Kino,nonexclusive
+    """
+  holdbacks = "g-1,Night Ferry,Belgium,French,streaming,2027-01-01,2027-06-30"
+  stdout = """
+    == Night Ferry ==
+
+      CONFLICT: G-2 (nonexclusive to Kino) at grants.csv:3 overlaps g-1 (holdback) at holdbacks.csv:2
+        in Belgium | French | streaming | 2027-06-30 to 2027-06-30
+
+      Countries: Belgium
+        Languages: French | Media: streaming
+          2027-07-01 to 2028-12-31  nonexclusive only  G-1 (nonexclusive to Kino); G-2 (nonexclusive to Kino)
+          2029-01-01 to 2030-12-31  available
+
+    """
+  stderr = "avails: the contracts have 1 contradiction, marked CONFLICT in the report\n"
+  with_example(() => {
+    expect run_on("--from 2027-07-01", owned_in_belgium, grants, holdbacks)
+      == CommandResult { exit_code: 1, stdout, stderr }
+  })
+}

@@ -136,7 +136,7 @@ table type_cell(kind: Str) -> Str {
 fn World.random_row(self, edit rng: random.Rng, kinds: [Text], place: Str) -> Row {
   title = pick(edit rng, titles)
   kind = pick(edit rng, kinds)
-  contract = pick(edit rng, ["K1", "K2", "K3"])
+  contract = pick(edit rng, ["K1", "K2", "K3", "k1"])
   buyer = pick(edit rng, ["Ann", "Bo"])
   places = @countries.random_list(edit rng)
   languages = @languages.random_list(edit rng)
@@ -272,7 +272,9 @@ fn World.modeled(self, all_rows: [Row], title: Str, places: [Text], asked: Quest
 
       for other in rows {
         is_shut_out = other.kind == "exclusive" and other.buyer != grant.buyer
-        if other.rights.has(right) and (is_shut_out or other.kind == "holdback") {
+        is_held_back =
+          other.kind == "holdback" and other.contract.lower_ascii() != grant.contract.lower_ascii()
+        if other.rights.has(right) and (is_shut_out or is_held_back) {
           findings.conflicts.add(clash_of(grant.citation(), other.citation(), right))
         }
       }
