@@ -208,6 +208,18 @@ fn overreaches(clauses: [Clause]) -> List<Overreach> {
 
   owned = clauses.filter(clause => clause.contract.kind.is_owned())
   of_one_kind = owned.map(row => Clause { ..row, contract: stand_in() })
+  prove every right: Right {
+    rights.is_owned(of_one_kind, right) == rights.is_owned(owned, right)
+  }
+
+  prove every right: Right {
+    rights.is_owned(owned, right) == rights.is_owned(clauses, right)
+  }
+
+  prove every right: Right {
+    rights.lacks_exclusivity(owned, right) == rights.lacks_exclusivity(clauses, right)
+  }
+
   var found = List<Overreach>()
   for grant, clause in clauses {
     invariant every at: Size {
@@ -221,9 +233,18 @@ fn overreaches(clauses: [Clause]) -> List<Overreach> {
 
     if clause.contract.kind is not :exclusive | :nonexclusive { continue }
     unowned = unowned_parts(of_one_kind, clause)
+    prove every right: Right { is_in_any(unowned, right) == is_beyond(owned, clause, right) }
+    prove every right: Right {
+      is_in_any(unowned, right) == is_overreach(clauses, grant, :ownership, right)
+    }
+
     found.append(unowned.map(extent => Overreach { grant, lack: :ownership, extent }))
     if clause.contract.kind is :exclusive {
       parts = parts_lacking_exclusivity(owned, clause, unowned)
+      prove every right: Right {
+        is_in_any(parts, right) == is_overreach(clauses, grant, :exclusivity, right)
+      }
+
       found.append(parts.map(extent => Overreach { grant, lack: :exclusivity, extent }))
     }
   }

@@ -252,8 +252,16 @@ fn blockers_on(clauses: [Clause], stacks: [Stack], day: Day) -> List<Frozen<Cont
   claim are_blockers(result, clauses, stacks, day)
 
   var blockers = List<Frozen<Contract>>()
-  for stack in stacks {
-    for at in stack {
+  for done, stack in stacks {
+    invariant are_blockers(blockers, clauses, stacks[..done], day)
+
+    for seen, at in stack {
+      invariant every contract: Frozen<Contract> {
+        blockers.has(contract)
+          == (is_blocker(clauses, stack[..seen], contract, day)
+            or any earlier in stacks[..done] { is_blocker(clauses, earlier, contract, day) })
+      }
+
       clause = clauses[at]
       if not clause.contract.kind.is_owned() and clause.period.has(day) {
         blockers.push(clause.contract)
