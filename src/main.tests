@@ -352,3 +352,24 @@ test "a holdback contradicts another contract's grant, even to the same buyer" w
       == CommandResult { exit_code: 1, stdout, stderr }
   })
 }
+
+test "a holdback below a spacer row still blocks" with scenarios {
+  holdbacks = """
+    H-1,Night Ferry,Belgium,French,streaming,2027-01-01,2027-06-30
+    ,,,,,,
+    H-2,Night Ferry,Belgium,French,streaming,2030-01-01,2030-12-31
+    """
+  stdout = """
+    == Night Ferry ==
+
+      Countries: Belgium
+        Languages: French | Media: streaming
+          2027-01-01 to 2027-06-30  blocked            H-1 (holdback)
+          2027-07-01 to 2029-12-31  available
+          2030-01-01 to 2030-12-31  blocked            H-2 (holdback)
+
+    """
+  with_example(() => {
+    expect run_on("", owned_in_belgium, "", holdbacks) == CommandResult { stdout }
+  })
+}

@@ -26,6 +26,12 @@ pub fn each_row(file: File, text: Str, columns: [Str], visit: fn(csv.Reader) fai
   // A row with a mistake is never just skipped, since the report would then offer what it covers.
   claim if succeeds { visit_row never failed and csv.Reader.next never failed }
 
+  // It reads to the end of the file, and moves on from a row unvisited only if all of it is blank.
+  claim if succeeds { last csv.Reader.next returned false }
+  claim before csv.Reader.next(reader) {
+    (every value in reader.row { value.is_blank() }) or visit_row(row: reader) called
+  }
+
   var messages = List<Text>()
   {
     var row = csv.named_reader(text, ',')

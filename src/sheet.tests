@@ -40,3 +40,15 @@ test "a mistake in the header is reported with the header's line" {
     messages: [`groups.csv:3: the column "b" is missing`],
   }
 }
+
+test "wherever spacer rows fall, every row with anything in it is read" {
+  // The last column isn't a needed one.
+  filled = ["1,2,3", "1,,", ",2,", ",,3"]
+  rows = List<Text>.filled_by(3, _ => each("1,2,3", "1,,", ",2,", ",,3", ",,", " ,\t,\"\"", ""))
+  var seen = List<Text>()
+  each_row(:holdbacks, "a,b,note\n" + rows.join("\n"), ["a", "b"], row => {
+    seen.push(row.row.join(","))
+  })
+
+  expect seen == rows.filter(row => filled.has(row))
+}
