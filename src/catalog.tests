@@ -59,3 +59,40 @@ test "a row that can't be understood is refused, and never skipped" {
   expect refusal("G,A,BE,NL,all,all,2027-01-01,2027-01-01,K,exclusive")
     == "{csv.ErrorKind.wrong_cell_count.message()}"
 }
+
+// Gives a file one more row, on line 3.
+fn with_row(file: File, row: Str) -> Sources {
+  scope = "A,BE,all,all,2027-01-01,2027-01-01"
+  var sources = with_grant("G,{scope},K,exclusive")
+  sources.owned = "{header},type\nO,{scope},exclusive\n"
+  match file {
+    :names => sources.names = sources.names.replace("title,B\n", "{row}\ntitle,B\n")
+    :groups => sources.groups += row
+    :owned => sources.owned += row
+    :grants => sources.grants += row
+    :holdbacks => sources.holdbacks += row
+  }
+
+  sources
+}
+
+test "whichever of a row's cells are empty, it's refused unless they all are" {
+  scope = "A,BE,all,all,2027-01-01,2027-01-01"
+  (file, row) = each(
+    (File.names, "country,FR"),
+    (File.groups, "North,NL"),
+    (File.owned, "O,{scope},exclusive"),
+    (File.grants, "G,{scope},K,exclusive"),
+    (File.holdbacks, "H,{scope}"),
+  )
+  blank = each("", " ")
+  cells = row.split(',').list().map(value => each(value, blank))
+  sources = with_row(file, cells.join(","))
+  var places = List<Text>()
+  _ = parse(sources) catch e {
+    places = e.messages.map(message => "{message.cut_text(": ").0}")
+  }
+
+  is_partly_empty = 0 < cells.count(value => value == blank) < cells.size
+  expect places.join(" ") == if is_partly_empty { "{file.file_name}:3" } else { "" }
+}

@@ -373,3 +373,15 @@ test "a holdback below a spacer row still blocks" with scenarios {
     expect run_on("", owned_in_belgium, "", holdbacks) == CommandResult { stdout }
   })
 }
+
+test "a row whose title or contract was merged into the one above stops the report" with scenarios {
+  (cells, column) = each(("H-2,", "title"), (",Night Ferry", "contract"))
+  holdbacks = """
+    H-1,Night Ferry,Belgium,French,streaming,2027-01-01,2027-06-30
+    {cells},Belgium,French,streaming,2030-01-01,2030-12-31
+    """
+  stderr = "avails: holdbacks.csv:3: the cell for \"{column}\" is empty\n"
+  with_example(() => {
+    expect run_on("", owned_in_belgium, "", holdbacks) == CommandResult { exit_code: 2, stderr }
+  })
+}
