@@ -3,6 +3,7 @@
 import bitset { BitSet }
 import csv
 import time
+import unicode
 import ./names { Mistake, Names }
 import ./rights { Clause, Contract, Day, Id, Kind, Period }
 import ./sheet { File, cell }
@@ -27,6 +28,9 @@ pub fn parse(sources: Sources) -> Catalog {
       and sheet.each_row(file: :holdbacks, text: sources.holdbacks) returned _
   }
 
+  // A type is never guessed.
+  claim before Catalog.add(_, row, kind, _) { is_type_of(kind, row) }
+
   known = vocabulary.parse(sources.names, sources.groups)
   clauses_by_title = List.filled(known.titles.singles.size, List<Clause>())
   var catalog = Catalog { known, clauses_by_title }
@@ -38,6 +42,20 @@ pub fn parse(sources: Sources) -> Catalog {
 
   sheet.each_row(:holdbacks, sources.holdbacks, clause_columns, row => catalog.add(row, :holdback))
   catalog
+}
+
+spec fn has_type(row: csv.Reader, word: Str) -> Bool {
+  row.get("type") is some(text) and names.key(unicode.trim(text)) == word
+}
+
+spec fn is_type_of(kind: Kind, row: csv.Reader) -> Bool {
+  match kind {
+    :owned_exclusively => not row.names.has("type") or has_type(row, "exclusive")
+    :exclusive => has_type(row, "exclusive")
+    :owned_nonexclusively | :nonexclusive =>
+      has_type(row, "nonexclusive") or has_type(row, "non-exclusive")
+    :holdback => true
+  }
 }
 
 spec fn is_cell(set: BitSet, row: csv.Reader, column: Str, known: Names) -> Bool {

@@ -96,3 +96,25 @@ test "whichever of a row's cells are empty, it's refused unless they all are" {
   is_partly_empty = 0 < cells.count(value => value == blank) < cells.size
   expect places.join(" ") == if is_partly_empty { "{file.file_name}:3" } else { "" }
 }
+
+test "a type is read alike in owned.csv and grants.csv, and is never guessed" {
+  scope = "A,BE,all,all,2027-01-01,2027-01-01"
+  (file, start, kinds) = each(
+    (File.owned, "New,{scope}", [Kind.owned_exclusively, :owned_nonexclusively]),
+    (File.grants, "New,{scope},K", [Kind.exclusive, :nonexclusive]),
+  )
+  for (word, at) in [
+    ("exclusive", 0),
+    (" EXCLUSIVE ", 0),
+    ("Nonexclusive", 1),
+    ("non-exclusive", 1),
+  ] {
+    added = parse(with_row(file, "{start},{word}")).clauses_by_title[0]
+      .filter(clause => clause.contract.name == "New")
+    expect added.map(clause => clause.contract.kind) == [kinds[at]]
+  }
+
+  for word in ["", " ", "-", "no", "excl", "non", "co-exclusive", "exclusive?", "holdback"] {
+    expect parse(with_row(file, "{start},{word}")) fails sheet.Refused { .. }
+  }
+}

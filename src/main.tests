@@ -385,3 +385,11 @@ test "a row whose title or contract was merged into the one above stops the repo
     expect run_on("", owned_in_belgium, "", holdbacks) == CommandResult { exit_code: 2, stderr }
   })
 }
+
+test "a grant with an empty type stops the report" with scenarios {
+  grants = "G-1,Night Ferry,Belgium,French,streaming,2027-01-01,2028-12-31,Kino,"
+  stderr = "avails: grants.csv:2: the type \"\" isn't exclusive or nonexclusive\n"
+  with_example(() => {
+    expect run_on("", owned_in_belgium, grants) == CommandResult { exit_code: 2, stderr }
+  })
+}
