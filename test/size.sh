@@ -1,6 +1,6 @@
 #!/bin/sh
 # Runs the built program on a large catalog, with 250 countries, 40 languages and 8 media. Each
-# title has 50 grants, but for the first, which has 2,000.
+# title has 50 grants, but for the first, which has 2,000. Each is owned exclusively until 2030.
 set -e
 titles=${TITLES:-300}
 
@@ -28,12 +28,13 @@ BEGIN {
   }
 
   header = "contract,title,territories,languages,media,start,end"
-  print header > "owned.csv"
+  print header ",type" > "owned.csv"
   print header > "holdbacks.csv"
   print header ",buyer,type" > "grants.csv"
   for (title = 0; title < titles; title++) {
     print "title,T" title > "names.csv"
-    print "A" title ",T" title ",World,all,all,2020-01-01,perpetual" > "owned.csv"
+    print "A" title ",T" title ",World,all,all,2020-01-01,2030-12-31,exclusive" > "owned.csv"
+    print "B" title ",T" title ",World,all,all,2020-01-01,perpetual,nonexclusive" > "owned.csv"
     print "H" title ",T" title "," scope() > "holdbacks.csv"
     for (n = 0; n < (title ? 50 : 2000); n++) {
       type = pick(3) ? "nonexclusive" : "exclusive"
@@ -52,11 +53,12 @@ for view in country group; do
   [ "$code" = 1 ]
   [ "$(grep -c '^== ' report)" = "$titles" ]
   [ "$(grep -c '^  CONFLICT' report)" = "$(tr -cd 0-9 < errors)" ]
+  grep -q 'CONFLICT.*owned exclusively$' report
 done
 
 # One more title has an answer that's known, and that lies in the last names of each kind.
 echo 'title,Known' >> names.csv
-echo 'A,Known,World except C64,all,all,2020-01-01,perpetual' >> owned.csv
+echo 'A,Known,World except C64,all,all,2020-01-01,perpetual,exclusive' >> owned.csv
 echo 'G,Known,C249,L39,M7,2030-01-01,2030-12-31,Kino,exclusive' >> grants.csv
 "$PROGRAM" . --title Known > report
 diff - report <<'END'
