@@ -4,6 +4,9 @@
 - Does a grant have to be owned on the days that its own contract holds it back? For now it does.
   Giving way only excuses it from that one holdback, so on those days it's still flagged if it goes
   beyond what's owned, or owned exclusively, or overlaps another contract's holdback.
+- Is a slightly wider limit on stray quotes acceptable? The check can also miss a row when only one
+  quote is in a short row, if that row is too short to have all the required cells. For now the check
+  stays as it is, and README.md gives both cases.
 
 ## Rules that must always hold
 1. I'm never offered a right that we don't own, that's held back or that's granted exclusively,

@@ -37,10 +37,13 @@ Options narrow the report: `--title` (which can be repeated), `--territories`, `
 | A window that's | Means |
 |-|-|
 | available | It can be sold, exclusively or not. |
-| nonexclusive only | A nonexclusive grant rules out an exclusive sale. |
+| nonexclusive only | A nonexclusive grant rules out an exclusive sale, or it isn't owned exclusively. |
 | in part only | Some of the group's countries can be sold, but not the whole group. |
 | blocked | It's granted exclusively, or held back. |
 | not shown | It isn't owned. |
+
+Whatever its status, a window says `not owned exclusively` if any of its countries is owned, but only
+nonexclusively.
 
 ## The files
 The folder holds five comma-separated UTF-8 files, as [example/](example) does. All five must be
@@ -50,8 +53,9 @@ there, even if only with their header row. Columns may be in any order, and othe
 |-|-|
 | names.csv | kind (`title`, `country`, `language` or `medium`), name |
 | groups.csv | group, members |
-| owned.csv, holdbacks.csv | contract, title, territories, languages, media, start, end |
+| holdbacks.csv | contract, title, territories, languages, media, start, end |
 | grants.csv | the same, and buyer, type (`exclusive` or `nonexclusive`) |
+| owned.csv | the same as holdbacks.csv, and optionally type |
 
 - Every title, country, language and medium has to be in names.csv, so that a misspelled holdback
   can't go unnoticed. Case and extra spaces don't matter.
@@ -60,14 +64,29 @@ there, even if only with their header row. Columns may be in any order, and othe
   names.csv, which the report writes as `all listed`. Groups may nest and overlap.
 - Dates are written `2027-01-31`, and include both ends. An end may be `perpetual`.
 - A row covers every combination of its lists. A contract may have several rows.
+- If owned.csv has a type column, every row needs a type. Without it, every row is exclusive. A right
+  is owned exclusively on a day if any exclusive row covers it.
 
 ## Contradictions
 Lines marked `CONFLICT` under a title give the file, line and rights of each grant that overlaps
-another buyer's exclusive grant, overlaps a holdback, or goes beyond what's owned. Those contracts
-still block all that they cover.
+another buyer's exclusive grant, overlaps another contract's holdback, goes beyond what's owned, or
+is exclusive where the right is owned only nonexclusively. Those contracts still block all that they
+cover.
+
+A grant gives way to a holdback with the same contract name, ignoring case and extra spaces. That's
+no conflict, but both block, and both are named.
 
 The exit code is 0 for a report, 1 for a report with conflicts, and 2 if a file or an option is
 wrong or the report couldn't be written. A closed pipe, as after `| head`, ends it quietly with 141.
+
+## Limits
+- An exclusive grant shows as blocked, even for its own buyer, and two grants to one buyer never
+  contradict each other. So each stand-in for a buyer or a contract needs its own name, such as
+  `TBD 1` and `TBD 2`.
+- Cells may have line breaks, so stray quotes are found by counting commas. That can miss a row when
+  both quotes fall in rows that also lack cells, or when one falls in a row that's too short to have
+  all the required cells.
+- A group's window names every contract in its way, however many there are.
 
 ## What's proved, and what's tested
 The proofs cover each run that finishes, and stop at the text: at one end where it's split into
@@ -75,18 +94,20 @@ cells and names, and at the other where the answers are laid out.
 
 **The subtraction.** For a title's rows, and every country or group, language, medium and day that's
 asked about:
-- Nothing unowned, held back or granted exclusively is offered, and nothing under a nonexclusive
-  grant is offered exclusively.
+- Nothing unowned, held back or granted exclusively is offered, and nothing that's under a
+  nonexclusive grant or owned only nonexclusively is offered exclusively.
 - Everything that can be sold is offered, and exclusively if it can be.
 - A group is offered only in a way that each of its countries can be sold.
 - A window has exactly the grants and holdbacks that cover it, and knows whether all of its
-  countries are owned.
+  countries are owned, and whether any is owned only nonexclusively.
 
 **Conflicts.**
 - Every pair of a title's rows that contradict each other is found, and no other pair. The rights
   that two rows share are worked out exactly.
-- The rights found to be granted without being owned are exactly those.
-- A title's count of conflicts is zero if, and only if, all of its contracts can be honored.
+- The rights found to be granted without being owned are exactly those, and so are the rights found
+  to be granted exclusively while owned only nonexclusively.
+- A title's count of conflicts is zero if, and only if, all of its contracts can be honored. A grant
+  gives way to its own contract's holdback, but still has to be owned on those days.
 
 **Names.**
 - A list stands for just what its names cover, less what comes after `except`. It's refused if it
@@ -99,29 +120,36 @@ asked about:
 
 **Reading.**
 - None of the three files of contracts is left unread.
+- A file that's accepted was read to its end, and each of its rows was passed on to be read unless
+  all of its cells are blank.
+- A grant or an owned row is taken as exclusive or nonexclusive only if its type says so, or as
+  exclusive if owned.csv has no such column.
 - A contract's row that's accepted is added to its own title, with its line and the contract,
   countries, languages, media and dates in its cells, and disturbs no other row.
 - If reading a file fails, or a row or an option is refused, no report is printed.
 
 **Only tested:**
 - Splitting files into cells and lists into names, reading dates, and deciding that two spellings
-  are the same name or buyer. The proofs take those as given.
-- That every row of a file is read, and that stray quotes don't hide one.
-- Reading a row's buyer and type, and which file's rows are owned or held back.
+  are the same name, contract or buyer. The proofs take those as given.
+- That stray quotes don't hide a row, that a row that's passed on is added or refused, and that an
+  empty required cell is refused.
+- Reading a row's buyer, and which file's rows are owned, granted or held back.
 - Declaring the names and groups from their files, with nested groups in the right order.
 - That good files and options are accepted, and that bad ones are refused for reasons other than a
   list's names.
-- Passing each title's rows to the subtraction, laying out its answers and conflicts under the right
-  headings, writing names and dates, and the exit code.
+- Passing each title's rows to the subtraction, laying out its answers and conflicts in order and
+  under the right headings, writing names and dates, and the exit code.
 
-For those, a test reads the printed report back and compares it, right by right and day by day, with
-a separate model. Its 208 random catalogs have three titles, nested groups, perpetual ends and up to
-250 countries, 130 languages or 70 media, and are run with and without random options.
+For most of those, a test reads the printed report back and compares it, right by right and day by day, with
+a separate model. Its 416 random catalogs have three titles, nested groups, perpetual ends and up to
+250 countries, 130 languages or 70 media, and half have types in owned.csv. They're run with and
+without random options.
 
 **Checked as it runs:** a conflict or a label is never about an empty set. Only a bug could break
 that, and the program would stop.
 
-2,000 titles with 100,000 grants over 250 countries, 40 languages and 8 media take about 2 seconds
-and 60 MB, or 11 seconds and 270 MB with `--by group`. Memory goes by the largest title, which there
-has 2,000 grants and prints over 100 MB by group. Each window names every contract in its way, so
-twice as many grants on one title take four times the output, time and memory.
+2,000 titles with 100,000 grants over 250 countries, 40 languages and 8 media take about 3 seconds
+and 65 MB, or 16 seconds and 270 MB with `--by group`, when each title's later years are owned only
+nonexclusively. Memory goes by the largest title, which there has 2,000 grants and prints over 100 MB
+by group. Each window names every contract in its way, so twice as many grants on one title take four
+times the output, time and memory.
