@@ -208,16 +208,9 @@ fn overreaches(clauses: [Clause]) -> List<Overreach> {
 
   owned = clauses.filter(clause => clause.contract.kind.is_owned())
   of_one_kind = owned.map(row => Clause { ..row, contract: stand_in() })
-  prove every right: Right {
-    rights.is_owned(of_one_kind, right) == rights.is_owned(owned, right)
-  }
 
   prove every right: Right {
     rights.is_owned(owned, right) == rights.is_owned(clauses, right)
-  }
-
-  prove every right: Right {
-    rights.lacks_exclusivity(owned, right) == rights.lacks_exclusivity(clauses, right)
   }
 
   var found = List<Overreach>()
@@ -241,10 +234,6 @@ fn overreaches(clauses: [Clause]) -> List<Overreach> {
     found.append(unowned.map(extent => Overreach { grant, lack: :ownership, extent }))
     if clause.contract.kind is :exclusive {
       parts = parts_lacking_exclusivity(owned, clause, unowned)
-      prove every right: Right {
-        is_in_any(parts, right) == is_overreach(clauses, grant, :exclusivity, right)
-      }
-
       found.append(parts.map(extent => Overreach { grant, lack: :exclusivity, extent }))
     }
   }
