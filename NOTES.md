@@ -1,12 +1,7 @@
 # Notes
 
 ## Open questions
-- Does a grant have to be owned on the days that its own contract holds it back? For now it does.
-  Giving way only excuses it from that one holdback, so on those days it's still flagged if it goes
-  beyond what's owned, or owned exclusively, or overlaps another contract's holdback.
-- Is a slightly wider limit on stray quotes acceptable? The check can also miss a row when only one
-  quote is in a short row, if that row is too short to have all the required cells. For now the check
-  stays as it is, and README.md gives both cases.
+None.
 
 ## Rules that must always hold
 1. I'm never offered a right that we don't own, that's held back or that's granted exclusively,
@@ -24,6 +19,15 @@
    its own contract's holdback.
 10. Every row with anything in it counts, or stops the report, apart from the limit on stray quotes
     in README.md.
+11. A title gets `YES` if, and only if, adding the deal to the grants under a new contract name would
+    bring no conflict that names it. Without `--buyer`, its buyer is new too.
+12. Every counteroffer gets `YES` when I ask for it, and there's none with more countries, a longer
+    run or an earlier start.
+13. A `NO` shows every right of the deal that can't be sold, with every reason, and nothing else as
+    in the way.
+
+Rules 1, 2 and 7 have one exception: with `--buyer`, that buyer's own grants aren't in a deal's way.
+Holdbacks still are, even in that buyer's contracts.
 
 ## Other rules
 - Without `--from`, past windows are shown too. The report never depends on today's date.
@@ -31,6 +35,8 @@
   Those of titles that `--title` leaves out aren't, but every row is still checked for mistakes.
 - `--by group` shows only the groups that lie wholly within `--territories`. It's an error if there
   are none.
+- A grant has to be owned even on the days that its own contract holds it back. Giving way excuses
+  it from that one holdback, and from nothing else.
 - A holdback of something that isn't owned is no conflict.
 - `not owned exclusively` is a window's last reason, and `grants what isn't owned exclusively` comes
   after the title's other conflicts. Neither is said of a right that isn't owned at all.
