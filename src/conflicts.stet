@@ -128,7 +128,7 @@ fn is_clash(a: Clause, b: Clause) -> Bool {
   }
 }
 
-fn overlaps(a: Clause, b: Clause) -> Bool {
+pub fn overlaps(a: Clause, b: Clause) -> Bool {
   claim result == share_a_right(a, b)
 
   // Any names that they have in common make such a right, on the later of their first days.
@@ -203,7 +203,7 @@ pub spec fn are_overreaches(found: [Overreach], clauses: [Clause]) -> Bool {
 }
 
 // Those that lack exclusivity come last.
-fn overreaches(clauses: [Clause]) -> List<Overreach> {
+pub fn overreaches(clauses: [Clause]) -> List<Overreach> {
   claim are_overreaches(result, clauses)
 
   owned = clauses.filter(clause => clause.contract.kind.is_owned())

@@ -1,5 +1,7 @@
-// Builds clauses for the other tests.
+// Builds clauses and deals for the other tests.
 import bitset { BitSet }
+import ./conflicts { Extent }
+import ./deals { Deal, Sale }
 import ./rights { Clause, Contract, Day, Id, Kind, Period }
 
 pub fn clause(
@@ -20,4 +22,15 @@ pub fn clause(
     media: BitSet.of(media),
     period: Period { first, last },
   }
+}
+
+pub fn deal(sale: Sale, first: Day, last: Day, countries: [Id] = [0]) -> Deal {
+  extent = Extent {
+    countries: BitSet.of(countries),
+    languages: BitSet.of([0]),
+    media: BitSet.of([0]),
+    period: Period { first, last },
+  }
+
+  Deal { sale, extent }
 }
