@@ -1,4 +1,4 @@
-// avails FOLDER: reports which of a distributor's rights are still for sale.
+// avails FOLDER: reports which of a distributor's rights are still for sale, or checks a deal.
 
 import cli
 import io
@@ -7,6 +7,7 @@ import ./catalog
 import ./names
 import ./report
 import ./request { Options }
+import ./rights { Id }
 import ./sheet
 
 const exit_conflicts: u8 = 1
@@ -33,10 +34,18 @@ fn run(options: Options) -> u8 {
   asked = request.resolve(options, known)
   var conflict_count = 0
   io.with_stdout(add => {
+    var sellable = List<Id>()
     for at, title in asked.titles {
       if at > 0 { add("\n") }
-      conflict_count += report.write_title(known, title, clauses_by_title[title], asked, add)
+      clauses = clauses_by_title[title]
+      conflict_count += report.write_title(known, title, clauses, add)
+      match asked.deal {
+        none => report.write_rights(known, clauses, asked, add)
+        some(deal) => if report.write_answer(known, clauses, deal, add) { sellable.push(title) }
+      }
     }
+
+    if asked.deal is not none { add(report.tally(known, sellable, asked.titles.size)) }
   })
 
   if conflict_count == 0 { return 0 }

@@ -1,9 +1,10 @@
-// Lays out one title's part of the report.
+// Lays out the report, or the answer to a deal, a title at a time.
 
 import bitset { BitSet }
 import printf
 import ./availability { ByLanguage }
 import ./conflicts { Extent, Lack }
+import ./deals { Deal, Reason }
 import ./labels
 import ./request { Request }
 import ./rights { Clause, Id, Kind }
@@ -11,13 +12,12 @@ import ./sheet
 import ./timeline { Status, Window }
 import ./vocabulary { Vocabulary }
 
-// Passes the text to `add` a piece at a time, since it can be hundreds of megabytes. Returns the
-// number of conflicts, which are all shown, whichever of the title's rights were asked for.
+// Writes a title's heading and its conflicts, and returns how many there are. All are shown,
+// whichever of the title's rights were asked for.
 pub fn write_title<E>(
   known: Vocabulary,
   title: Id,
   clauses: [Clause],
-  asked: Request,
   add: fn([u8]) fails E,
 ) -> Size {
   claim if succeeds { (result == 0) == conflicts.can_be_honored(clauses) }
@@ -25,7 +25,6 @@ pub fn write_title<E>(
   add(line(0, "== {known.titles.singles[title]} =="))
   flags = conflict_flags(known, clauses)
   for text in flags { add(text) }
-  write_rights(known, clauses, asked, add)
   flags.size
 }
 
@@ -52,6 +51,11 @@ table charge(lack: Lack) -> Str {
 }
 
 fn flag(known: Vocabulary, summary: Str, extent: Extent) -> Text {
+  "\n" + entry(known, 1, "CONFLICT: {summary}", extent)
+}
+
+// A line, and under it the rights that it's about.
+fn entry(known: Vocabulary, depth: Size, summary: Str, extent: Extent) -> Text {
   details = [
     labels.of_set(known.countries, extent.countries),
     labels.of_set(known.languages, extent.languages),
@@ -59,7 +63,7 @@ fn flag(known: Vocabulary, summary: Str, extent: Extent) -> Text {
     labels.of_period(extent.period),
   ]
 
-  "\n" + line(1, "CONFLICT: {summary}") + line(2, "in " + details.join(" | "))
+  line(depth, summary) + line(depth + 1, "in " + details.join(" | "))
 }
 
 fn cite(clause: Clause) -> Text {
@@ -72,7 +76,13 @@ table file_of(kind: Kind) -> sheet.File {
   :exclusive or :nonexclusive                 => :grants
 }
 
-fn write_rights<E>(known: Vocabulary, clauses: [Clause], asked: Request, add: fn([u8]) fails E) {
+// Passes the text to `add` a piece at a time, since it can be hundreds of megabytes.
+pub fn write_rights<E>(
+  known: Vocabulary,
+  clauses: [Clause],
+  asked: Request,
+  add: fn([u8]) fails E,
+) {
   var is_any_owned = false
   for part in availability.by_territory(clauses, asked.query) {
     details = of_territory(known, part.answer)
@@ -129,6 +139,36 @@ table wording(status: Status) -> Str? {
   :in_part_only      => "in part only"
   :blocked           => "blocked"
   :unowned           => none
+}
+
+// Returns whether the deal can be sold.
+pub fn write_answer<E>(
+  known: Vocabulary,
+  clauses: [Clause],
+  deal: Deal,
+  add: fn([u8]) fails E,
+) -> Bool {
+  obstacles = deals.obstacles(clauses, deal)
+  is_yes = obstacles.is_empty()
+  add("\n" + line(1, if is_yes { "YES" } else { "NO" }))
+  for obstacle in obstacles {
+    add(entry(known, 2, of_reason(clauses, obstacle.reason), obstacle.extent))
+  }
+
+  is_yes
+}
+
+fn of_reason(clauses: [Clause], reason: Reason) -> Text {
+  match reason {
+    :row(at) => cite(clauses[at])
+    :lack(:ownership) => "not owned"
+    :lack(:exclusivity) => "not owned exclusively"
+  }
+}
+
+pub fn tally(known: Vocabulary, sellable: [Id], checked_count: Size) -> Text {
+  titles = sellable.map(title => line(1, known.titles.singles[title]))
+  "\n" + line(0, "Can be sold: {sellable.size} of {checked_count}") + titles.join("")
 }
 
 // The names come from files, and mustn't be able to control the terminal.

@@ -4,6 +4,8 @@ import bitset { BitSet }
 import cli
 import time
 import ./availability { Query, Territory }
+import ./conflicts { Extent }
+import ./deals { Deal, Sale }
 import ./names { Group, Mistake, Names }
 import ./rights { Day, Id, Period }
 import ./vocabulary { Vocabulary }
@@ -18,6 +20,7 @@ pub data Options {
   from: time.Date?,       // the first day to show
   to: time.Date?,         // the last day to show
   view: View = :country,  // show each country, or each group as a whole
+  sale: Sale?,            // say if each title can be sold in these rights, on these days
 }
 
 pub Options is cli.Cli {
@@ -28,12 +31,13 @@ pub Options is cli.Cli {
   media as "--media LIST",
   from as "--from DATE",
   to as "--to DATE",
-  view as "--by"
+  view as "--by",
+  sale as "--sell"
 }
 
 pub type View = country | group
 
-pub data Request { titles: List<Id>, view: View, query: Query }
+pub data Request { titles: List<Id>, view: View, query: Query, deal: Deal? }
 
 // An option that's left out stands for all the names of its kind.
 pub spec fn is_chosen(known: Names, option: Text?, id: Id) -> Bool {
@@ -116,6 +120,7 @@ pub spec fn is_asked(asked: Request, options: Options, known: Vocabulary) -> Boo
 pub fn resolve(options: Options, known: Vocabulary) -> Request {
   claim if succeeds { is_asked(result, options, known) }
 
+  deal = chosen_deal(options, known)
   titles = chosen_titles(known.titles, options.titles)
   countries = chosen(known.countries, options.territories)
   query = Query {
@@ -128,7 +133,34 @@ pub fn resolve(options: Options, known: Vocabulary) -> Request {
     period: period_between(options.from, options.to),
   }
 
-  Request { titles: titles.list(), view: options.view, query }
+  Request { titles: titles.list(), view: options.view, query, deal }
+}
+
+fn chosen_deal(options: Options, known: Vocabulary) -> Deal? {
+  sale = try options.sale
+  if options.from is none { fail Mistake { message: "--sell needs --from" } }
+  if options.view is :group {
+    fail Mistake { message: "--sell can't be used with --by group" }
+  }
+
+  extent = Extent {
+    countries: chosen_for_deal(known.countries, options.territories),
+    languages: chosen_for_deal(known.languages, options.languages),
+    media: chosen_for_deal(known.media, options.media),
+    period: period_between(options.from, options.to),
+  }
+
+  Deal { sale, extent }
+}
+
+// Nothing would be in the way of an empty deal, even for a title that we don't own.
+fn chosen_for_deal(known: Names, list: Text?) -> BitSet {
+  members = chosen(known, list)
+  if members.is_empty() {
+    fail Mistake { message: "the deal covers nothing, since names.csv has no {known.kind.name}" }
+  }
+
+  members
 }
 
 fn chosen_titles(known: Names, titles: [Text]) -> BitSet {

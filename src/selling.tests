@@ -1,0 +1,153 @@
+// Checks deals with the whole command, on a simulated machine.
+import server/scenarios { CommandResult, run_command }
+import ./main
+
+const columns = "contract,title,territories,languages,media,start,end"
+
+const two_titles = """
+  kind,name
+  title,Night Ferry
+  title,Salt Orchard
+  country,Belgium
+  country,Netherlands
+  country,France
+  language,Dutch
+  language,French
+  medium,television
+  medium,streaming
+  """
+
+const owned_outright = """
+  {columns}
+  A-1,Night Ferry,all,all,all,2027-01-01,2035-12-31
+  A-2,Salt Orchard,all,all,all,2027-01-01,perpetual
+  """
+
+const owned_by_type = """
+  {columns},type
+  A-1,Night Ferry,all,all,all,2027-01-01,2035-12-31,exclusive
+  A-2,Salt Orchard,all,all,all,2027-01-01,perpetual,nonexclusive
+  A-3,Salt Orchard,all,all,all,2029-04-01,2030-03-30,exclusive
+  """
+
+// `grants` and `holdbacks` need no header.
+fn expect_answer(
+  options: Str,
+  expected: CommandResult,
+  names: Str = two_titles,
+  owned: Str = owned_outright,
+  grants: Str = "",
+  holdbacks: Str = "",
+) {
+  files: [(Str, [u8])] = [
+    ("names.csv", names),
+    ("groups.csv", "group,members\nLowlands,Belgium; Netherlands\n"),
+    ("owned.csv", owned),
+    ("grants.csv", "{columns},buyer,type\n{grants}"),
+    ("holdbacks.csv", "{columns}\n{holdbacks}"),
+  ]
+
+  scenarios.run(main.main, autostart: false, files: files, () => {
+    expect run_command(". {options}") == expected
+  })
+}
+
+fn refusal(message: Str) -> CommandResult {
+  CommandResult { exit_code: 2, stderr: "avails: {message}\n" }
+}
+
+const french_television = "--languages French --media television --from 2029-01-01 --to 2029-12-31"
+const shared_in_france = "G-1,Night Ferry,France,French,all,2029-12-31,2030-05-31,Kino,nonexclusive"
+
+test "a nonexclusive deal can share a right with others" with scenarios {
+  stdout = """
+    == Night Ferry ==
+
+      YES
+
+    == Salt Orchard ==
+
+      YES
+
+    Can be sold: 2 of 2
+      Night Ferry
+      Salt Orchard
+
+    """
+  expect_answer(
+    "--sell nonexclusive {french_television}",
+    CommandResult { stdout },
+    owned: owned_by_type,
+    grants: shared_in_france,
+  )
+}
+
+test "an exclusive deal can't, even for a day" with scenarios {
+  stdout = """
+    == Night Ferry ==
+
+      NO
+        G-1 (nonexclusive to Kino) at grants.csv:2
+          in France | French | television | 2029-12-31 to 2029-12-31
+
+    == Salt Orchard ==
+
+      NO
+        not owned exclusively
+          in Lowlands; France | French | television | 2029-01-01 to 2029-03-31
+
+    Can be sold: 0 of 2
+
+    """
+  expect_answer(
+    "--sell exclusive {french_television}",
+    CommandResult { stdout },
+    owned: owned_by_type,
+    grants: shared_in_france,
+  )
+}
+
+test "each part that isn't owned has its own line, as its conflict would" with scenarios {
+  owned = """
+    {columns},type
+    A-1,Night Ferry,Belgium,all,all,2027-01-01,2029-06-30,nonexclusive
+    A-2,Night Ferry,Netherlands,all,all,2029-03-01,perpetual,nonexclusive
+    """
+  stdout = """
+    == Night Ferry ==
+
+      NO
+        not owned
+          in Belgium | French | television | 2029-07-01 to 2029-12-31
+        not owned
+          in Netherlands | French | television | 2029-01-01 to 2029-02-28
+        not owned exclusively
+          in Belgium | French | television | 2029-01-01 to 2029-06-30
+        not owned exclusively
+          in Netherlands | French | television | 2029-03-01 to 2029-12-31
+
+    Can be sold: 0 of 1
+
+    """
+  options = "--sell exclusive --title 'Night Ferry' --territories Lowlands {french_television}"
+  expect_answer(options, CommandResult { stdout }, owned: owned)
+}
+
+test "a deal with a wrong option gets no answer" with scenarios {
+  (options, message) = each(
+    ("--sell exclusive --to 2028-12-31", "--sell needs --from"),
+    ("--sell exclusive --from 2028-01-01 --by group", "--sell can't be used with --by group"),
+    ("--sell exclusive --from 2028-01-02 --to 2028-01-01", "--to is before --from"),
+  )
+  expect_answer(options, refusal(message))
+}
+
+test "a deal that covers nothing gets no answer" with scenarios {
+  kind = each("language", "medium")
+  expect_answer(
+    "--sell exclusive --from 2028-01-01",
+    refusal("the deal covers nothing, since names.csv has no {kind}"),
+    names: two_titles.replace(kind, "title"),
+    owned: columns,
+  )
+}
