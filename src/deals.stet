@@ -1,6 +1,7 @@
 // Finds what stands in the way of a deal, for one title.
 
 import ./conflicts { Extent, Lack }
+import ./names
 import ./rights { Clause, Contract, Kind }
 
 pub table Sale | kind: Kind {
@@ -8,7 +9,8 @@ pub table Sale | kind: Kind {
   nonexclusive | :nonexclusive
 }
 
-pub data Deal { sale: Sale, extent: Extent }
+// Without a name, the buyer is a new one.
+pub data Deal { sale: Sale, buyer: Text? = none, extent: Extent }
 
 // A row is given by its position among the title's clauses.
 pub type Reason = row(Size) | lack(Lack)
@@ -22,14 +24,43 @@ pub fn obstacles(clauses: [Clause], deal: Deal) -> List<Obstacle> {
 }
 
 fn rows_in_the_way(clauses: [Clause], deal: Deal) -> List<Obstacle> {
+  in_the_way = overlapping(clauses, deal).filter(shared => {
+    contract = clauses[shared.row].contract
+    stops(contract.kind, deal.sale) and not is_buyers_grant(contract, deal)
+  })
+
+  in_the_way.map(shared => Obstacle { reason: :row(shared.row), extent: shared.extent })
+}
+
+// The rights that a row shares with a deal.
+pub data Overlap { row: Size, extent: Extent }
+
+// Returns what the deal's buyer has of it already.
+pub fn already_sold(clauses: [Clause], deal: Deal) -> List<Overlap> {
+  overlapping(clauses, deal).filter(shared => is_buyers_grant(clauses[shared.row].contract, deal))
+}
+
+// Holdbacks come before the other rows, and each by line.
+fn overlapping(clauses: [Clause], deal: Deal) -> List<Overlap> {
   grant = deal.as_grant()
-  var rows = List<Size>()
-  for at, row in clauses {
-    if conflicts.overlaps(row, grant) and stops(row.contract.kind, deal.sale) { rows.push(at) }
+  var found = List<Overlap>()
+  for row, clause in clauses {
+    if conflicts.overlaps(clause, grant) {
+      found.push(Overlap { row, extent: conflicts.overlap(clause, grant) })
+    }
   }
 
-  rows.sort_by(at => (clauses[at].contract.kind is not :holdback, clauses[at].line))
-  rows.map(at => Obstacle { reason: :row(at), extent: conflicts.overlap(clauses[at], grant) })
+  found.sort_by(shared => {
+    (clauses[shared.row].contract.kind is not :holdback, clauses[shared.row].line)
+  })
+
+  found
+}
+
+fn is_buyers_grant(contract: Frozen<Contract>, deal: Deal) -> Bool {
+  contract.kind is :exclusive | :nonexclusive
+    and deal.buyer is some(buyer)
+    and names.key(buyer) == names.key(contract.buyer)
 }
 
 table stops(row: Kind, sale: Sale) -> Bool {

@@ -54,4 +54,22 @@ test "what another grant lacks is no obstacle" {
   expect shown(clauses, deal(:nonexclusive, 0, 9)).is_empty()
 }
 
+test "only the named buyer's grants are out of the way, and those are already sold" {
+  clauses = [
+    clause(:owned_exclusively, "A", 0, 99),
+    clause(each(:exclusive, :nonexclusive), "Own", 0, 5, buyer: "Été Films"),
+    clause(:exclusive, "Earlier", 0, 2, buyer: "Été Films"),
+    clause(:exclusive, "Other", 9, 9, buyer: "Kino"),
+    clause(:holdback, "Own", 0, 3),
+  ]
+  renewal = Deal { ..deal(:exclusive, 3, 9), buyer: " ÉTÉ  films" }
+  expect shown(clauses, renewal) == ["Own [0] 3-3", "Other [0] 9-9"]
+  expect already_sold(clauses, renewal)
+    == [Overlap { row: 1, extent: deal(:exclusive, 3, 5).extent }]
+
+  stranger = Deal { ..renewal, buyer: each(none, "Été", "") }
+  expect shown(clauses, stranger) == ["Own [0] 3-3", "Own [0] 3-5", "Other [0] 9-9"]
+  expect already_sold(clauses, stranger).is_empty()
+}
+
 expect shown([], deal(:exclusive, 0, 9)) == ["ownership [0] 0-9"]

@@ -155,6 +155,10 @@ pub fn write_answer<E>(
     add(entry(known, 2, of_reason(clauses, obstacle.reason), obstacle.extent))
   }
 
+  for sold in deals.already_sold(clauses, deal) {
+    add(entry(known, 2, "Already sold: {cite(clauses[sold.row])}", sold.extent))
+  }
+
   is_yes
 }
 

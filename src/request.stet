@@ -21,6 +21,7 @@ pub data Options {
   to: time.Date?,         // the last day to show
   view: View = :country,  // show each country, or each group as a whole
   sale: Sale?,            // say if each title can be sold in these rights, on these days
+  buyer: Text?,           // with --sell, whose own grants aren't in the way
 }
 
 pub Options is cli.Cli {
@@ -32,7 +33,8 @@ pub Options is cli.Cli {
   from as "--from DATE",
   to as "--to DATE",
   view as "--by",
-  sale as "--sell"
+  sale as "--sell",
+  buyer as "--buyer NAME"
 }
 
 pub type View = country | group
@@ -137,6 +139,11 @@ pub fn resolve(options: Options, known: Vocabulary) -> Request {
 }
 
 fn chosen_deal(options: Options, known: Vocabulary) -> Deal? {
+  if options.buyer is some(buyer) {
+    if options.sale is none { fail Mistake { message: "--buyer needs --sell" } }
+    if names.key(buyer).is_empty() { fail Mistake { message: "--buyer is blank" } }
+  }
+
   sale = try options.sale
   if options.from is none { fail Mistake { message: "--sell needs --from" } }
   if options.view is :group {
@@ -150,7 +157,7 @@ fn chosen_deal(options: Options, known: Vocabulary) -> Deal? {
     period: period_between(options.from, options.to),
   }
 
-  Deal { sale, extent }
+  Deal { sale, buyer: options.buyer, extent }
 }
 
 // Nothing would be in the way of an empty deal, even for a title that we don't own.

@@ -133,11 +133,47 @@ test "each part that isn't owned has its own line, as its conflict would" with s
   expect_answer(options, CommandResult { stdout }, owned: owned)
 }
 
+test "a renewal gets past its buyer's grants, but not its buyer's holdbacks" with scenarios {
+  grants = """
+    G-1,Night Ferry,Belgium,all,streaming,2027-01-01,2029-06-30,Polder Play,exclusive
+    G-2,Salt Orchard,Belgium,all,all,2029-01-01,2033-12-31,Polder Play,exclusive
+    """
+  stdout = """
+    == Night Ferry ==
+
+      YES
+        Already sold: G-1 (exclusive to Polder Play) at grants.csv:2
+          in Belgium | Dutch; French | streaming | 2029-01-01 to 2029-06-30
+
+    == Salt Orchard ==
+
+      NO
+        G-2 (holdback) at holdbacks.csv:2
+          in Belgium | French | streaming | 2029-01-01 to 2029-02-28
+        Already sold: G-2 (exclusive to Polder Play) at grants.csv:3
+          in Belgium | Dutch; French | streaming | 2029-01-01 to 2030-12-31
+
+    Can be sold: 1 of 2
+      Night Ferry
+
+    """
+  scope = "--territories Belgium --media streaming --from 2029-01-01 --to 2030-12-31"
+  expect_answer(
+    "--sell exclusive --buyer 'polder  PLAY' {scope}",
+    CommandResult { stdout },
+    grants: grants,
+    holdbacks: "G-2,Salt Orchard,Belgium,French,streaming,2029-01-01,2029-02-28",
+  )
+}
+
 test "a deal with a wrong option gets no answer" with scenarios {
   (options, message) = each(
     ("--sell exclusive --to 2028-12-31", "--sell needs --from"),
     ("--sell exclusive --from 2028-01-01 --by group", "--sell can't be used with --by group"),
     ("--sell exclusive --from 2028-01-02 --to 2028-01-01", "--to is before --from"),
+    ("--buyer Kino --from 2028-01-01", "--buyer needs --sell"),
+    ("--sell exclusive --from 2028-01-01 --buyer ''", "--buyer is blank"),
+    ("--sell exclusive --from 2028-01-01 --buyer ' \u{a0}'", "--buyer is blank"),
   )
   expect_answer(options, refusal(message))
 }
