@@ -62,7 +62,7 @@ fn cover(known: Names, members: BitSet) -> List<Text> {
 }
 
 pub fn of_period(period: Period) -> Text {
-  end = if period.last == rights.last_day { "perpetual" } else { of_day(period.last) }
+  end = if period.is_perpetual() { "perpetual" } else { of_day(period.last) }
   "{of_day(period.first)} to {end}"
 }
 

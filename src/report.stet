@@ -4,6 +4,7 @@ import bitset { BitSet }
 import printf
 import ./availability { ByLanguage }
 import ./conflicts { Extent, Lack }
+import ./counteroffers { Counteroffers }
 import ./deals { Deal, Reason }
 import ./labels
 import ./request { Request }
@@ -159,6 +160,10 @@ pub fn write_answer<E>(
     add(entry(known, 2, "Already sold: {cite(clauses[sold.row])}", sold.extent))
   }
 
+  if not is_yes {
+    add(of_counteroffers(known, counteroffers.find(clauses, deal)))
+  }
+
   is_yes
 }
 
@@ -168,6 +173,17 @@ fn of_reason(clauses: [Clause], reason: Reason) -> Text {
     :lack(:ownership) => "not owned"
     :lack(:exclusivity) => "not owned exclusively"
   }
+}
+
+fn of_counteroffers(known: Vocabulary, offers: Counteroffers) -> Text {
+  var text = ""
+  if offers.only_in is some(countries) {
+    text += line(2, "Only in: {labels.of_set(known.countries, countries)}")
+  }
+
+  if offers.shorter is some(period) { text += line(2, "Shorter: {labels.of_period(period)}") }
+  if offers.later is some(period) { text += line(2, "Later: {labels.of_period(period)}") }
+  text
 }
 
 pub fn tally(known: Vocabulary, sellable: [Id], checked_count: Size) -> Text {

@@ -18,6 +18,8 @@ pub const all_time = Period { first: first_day, last: last_day }
 
 pub fn Period.has(self, day: Int) -> Bool { @first <= day <= @last }
 
+pub fn Period.is_perpetual(self) -> Bool { @last == last_day }
+
 // The last two are grants.
 pub type Kind = owned_exclusively | owned_nonexclusively | holdback | exclusive | nonexclusive
 

@@ -56,6 +56,34 @@ fn refusal(message: Str) -> CommandResult {
   CommandResult { exit_code: 2, stderr: "avails: {message}\n" }
 }
 
+test "each title gets its own answer, and a NO gets counteroffers" with scenarios {
+  grants = """
+    G-1,Night Ferry,Belgium,all,streaming,2027-07-01,2028-06-30,Kino,exclusive
+    G-2,Salt Orchard,Lowlands,all,streaming,2027-01-01,2027-12-31,Kino,exclusive
+    G-3,Salt Orchard,all,all,television,2028-01-01,2028-12-31,Alpen TV,exclusive
+    """
+  stdout = """
+    == Night Ferry ==
+
+      NO
+        G-1 (exclusive to Kino) at grants.csv:2
+          in Belgium | Dutch; French | streaming | 2028-01-01 to 2028-06-30
+        Only in: Netherlands
+        Shorter: 2028-07-01 to 2028-12-31
+        Later: 2028-07-01 to 2029-07-01
+
+    == Salt Orchard ==
+
+      YES
+
+    Can be sold: 1 of 2
+      Salt Orchard
+
+    """
+  scope = "--territories Lowlands --media streaming --from 2028-01-01 --to 2028-12-31"
+  expect_answer("--sell exclusive {scope}", CommandResult { stdout }, grants: grants)
+}
+
 const french_television = "--languages French --media television --from 2029-01-01 --to 2029-12-31"
 const shared_in_france = "G-1,Night Ferry,France,French,all,2029-12-31,2030-05-31,Kino,nonexclusive"
 
@@ -89,12 +117,16 @@ test "an exclusive deal can't, even for a day" with scenarios {
       NO
         G-1 (nonexclusive to Kino) at grants.csv:2
           in France | French | television | 2029-12-31 to 2029-12-31
+        Only in: Lowlands
+        Shorter: 2029-01-01 to 2029-12-30
+        Later: 2030-06-01 to 2031-05-31
 
     == Salt Orchard ==
 
       NO
         not owned exclusively
           in Lowlands; France | French | television | 2029-01-01 to 2029-03-31
+        Shorter: 2029-04-01 to 2029-12-31
 
     Can be sold: 0 of 2
 
@@ -152,6 +184,8 @@ test "a renewal gets past its buyer's grants, but not its buyer's holdbacks" wit
           in Belgium | French | streaming | 2029-01-01 to 2029-02-28
         Already sold: G-2 (exclusive to Polder Play) at grants.csv:3
           in Belgium | Dutch; French | streaming | 2029-01-01 to 2030-12-31
+        Shorter: 2029-03-01 to 2030-12-31
+        Later: 2029-03-01 to 2031-02-28
 
     Can be sold: 1 of 2
       Night Ferry
@@ -163,6 +197,66 @@ test "a renewal gets past its buyer's grants, but not its buyer's holdbacks" wit
     CommandResult { stdout },
     grants: grants,
     holdbacks: "G-2,Salt Orchard,Belgium,French,streaming,2029-01-01,2029-02-28",
+  )
+}
+
+test "a deal with only a start is for everything, and for good" with scenarios {
+  stdout = """
+    == Night Ferry ==
+
+      NO
+        not owned
+          in Lowlands; France | Dutch; French | television; streaming | 2036-01-01 to perpetual
+        Shorter: 2028-01-01 to 2035-12-31
+
+    == Salt Orchard ==
+
+      NO
+        H-1 (holdback) at holdbacks.csv:2
+          in France | Dutch; French | streaming | 2031-01-01 to 2031-12-31
+        Only in: Lowlands
+        Shorter: 2032-01-01 to perpetual
+        Later: 2032-01-01 to perpetual
+
+    Can be sold: 0 of 2
+
+    """
+  expect_answer(
+    "--sell nonexclusive --from 2028-01-01",
+    CommandResult { stdout },
+    holdbacks: "H-1,Salt Orchard,France,all,streaming,2031-01-01,2031-12-31",
+  )
+}
+
+test "contradictory contracts are flagged as ever, and both are in the way" with scenarios {
+  grants = """
+    G-1,Night Ferry,France,French,streaming,2029-04-11,2029-04-20,Kino,exclusive
+    G-2,Night Ferry,France,French,streaming,2029-05-20,2029-05-31,Alpen TV,exclusive
+    """
+  stdout = """
+    == Night Ferry ==
+
+      CONFLICT: G-1 (exclusive to Kino) at grants.csv:2 overlaps H-1 (holdback) at holdbacks.csv:2
+        in France | French | streaming | 2029-04-15 to 2029-04-16
+
+      NO
+        H-1 (holdback) at holdbacks.csv:2
+          in France | French | streaming | 2029-04-15 to 2029-04-16
+        G-1 (exclusive to Kino) at grants.csv:2
+          in France | French | streaming | 2029-04-11 to 2029-04-20
+        Shorter: 2029-04-01 to 2029-04-10
+        Later: 2029-06-01 to 2029-06-30
+
+    Can be sold: 0 of 1
+
+    """
+  stderr = "avails: the contracts have 1 contradiction, marked CONFLICT in the report\n"
+  scope = "--title 'Night Ferry' --territories France --languages French --media streaming"
+  expect_answer(
+    "--sell nonexclusive {scope} --from 2029-04-01 --to 2029-04-30",
+    CommandResult { exit_code: 1, stdout, stderr },
+    grants: grants,
+    holdbacks: "H-1,Night Ferry,France,all,streaming,2029-04-15,2029-04-16",
   )
 }
 
