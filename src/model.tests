@@ -1,7 +1,7 @@
 // Checks the printed report against a model that judges each right on each day by itself. The model
-// is written from SPEC.md and NOTES.md, and shares no code with the program.
+// is written from SPEC.md, NOTES.md and README.md, and shares no code with the program.
 import random
-import server/scenarios { run_command }
+import server/scenarios { run_command, write_file }
 import ./main
 
 const titles: List<Text> = ["One", "Two", "Three"]
@@ -343,34 +343,34 @@ fn sheet_of(rows: [Row], type_heading: Str = "type") -> Text {
 
 fn declared(kind: Str, names: [Text]) -> Text { names.map(name => "{kind},{name}\n").join("") }
 
-// `sizes` has the number of countries, languages and media. Each seed is tried with and without a
-// type column in owned.csv.
-fn check_random_contracts(seed: Size, sizes: (Size, Size, Size)) {
-  var rng = random.new(u64(seed))
-  world = random_world(edit rng, sizes)
+// Returns the rows that it wrote. Each world is tried with and without a type column in owned.csv.
+fn World.write_random_files(self, edit rng: random.Rng) -> List<Row> {
   has_types = each(false, true)
   var owned_kinds: List<Text> = ["owned exclusively"]
   if has_types { owned_kinds.push("owned nonexclusively") }
-  owned = world.random_rows(edit rng, "owned.csv", owned_kinds, 15)
-  grants = world.random_rows(edit rng, "grants.csv", ["exclusive", "nonexclusive"], 12)
-  holdbacks = world.random_rows(edit rng, "holdbacks.csv", ["holdback"], 6)
-  rows = owned + grants + holdbacks
+  owned = @random_rows(edit rng, "owned.csv", owned_kinds, 15)
+  grants = @random_rows(edit rng, "grants.csv", ["exclusive", "nonexclusive"], 12)
+  holdbacks = @random_rows(edit rng, "holdbacks.csv", ["holdback"], 6)
   names = "kind,name\n"
     + declared("title", titles)
-    + declared("country", world.countries.names)
-    + declared("language", world.languages.names)
-    + declared("medium", world.media.names)
-  files: [(Str, [u8])] = [
-    ("names.csv", names),
-    ("groups.csv", world.groups_csv),
-    ("owned.csv", sheet_of(owned, if has_types { "type" } else { "note" })),
-    ("grants.csv", sheet_of(grants)),
-    ("holdbacks.csv", sheet_of(holdbacks)),
-  ]
+    + declared("country", @countries.names)
+    + declared("language", @languages.names)
+    + declared("medium", @media.names)
+  write_file("names.csv", names)
+  write_file("groups.csv", @groups_csv)
+  write_file("owned.csv", sheet_of(owned, if has_types { "type" } else { "note" }))
+  write_file("grants.csv", sheet_of(grants))
+  write_file("holdbacks.csv", sheet_of(holdbacks))
+  owned + grants + holdbacks
+}
 
-  questions = [Question {}, world.random_question(edit rng)]
-  scenarios.run(main.main, autostart: false, files: files, () => {
-    for asked in questions {
+// `sizes` has the number of countries, languages and media.
+fn check_random_contracts(seed: Size, sizes: (Size, Size, Size)) {
+  scenarios.run(main.main, autostart: false, () => {
+    var rng = random.new(u64(seed))
+    world = random_world(edit rng, sizes)
+    rows = world.write_random_files(edit rng)
+    for asked in [Question {}, world.random_question(edit rng)] {
       for view in ["country", "group"] { world.check_answer(rows, asked, view) }
     }
   })
@@ -401,4 +401,199 @@ test "the report matches the model when languages and media have exceptions" wit
 // A set of names takes another word of memory for each 64 of them.
 test "the report matches the model with more than 64 names of a kind" with scenarios {
   check_random_contracts(each(0..6), each((250, 2, 1), (2, 130, 1), (2, 1, 70)))
+}
+
+// Every contract treats the days from 2028-03-03 on alike, so no later start is worth trying. These
+// are enough for the longest deal that starts on that day.
+const calendar: List<Text> =
+  dates + ["2028-03-03", "2028-03-04", "2028-03-05", "2028-03-06", "2028-03-07"]
+
+// A deal's first and last days are positions in the calendar. Without a last, it's perpetual.
+type Deal {
+  kind: Text,
+  buyer: Text?,
+  territories: Text,
+  languages: Text,
+  media: Text,
+  first: Size,
+  last: Size?,
+}
+
+fn Deal.end(self) -> Text {
+  if @last is some(last) { calendar[last] } else { "perpetual" }
+}
+
+fn Deal.period(self) -> Text { "{calendar[@first]} to {@end()}" }
+
+fn Deal.options(self) -> Text {
+  var options = "--sell {@kind} --from {calendar[@first]}"
+  if @last is not none { options += " --to {@end()}" }
+  if @buyer is some(buyer) { options += " --buyer '{buyer}'" }
+  if @territories != "all" { options += " --territories '{@territories}'" }
+  if @languages != "all" { options += " --languages '{@languages}'" }
+  if @media != "all" { options += " --media '{@media}'" }
+  options
+}
+
+// Half are a single name, or few deals could be sold.
+fn Lexicon.random_wish(self, edit rng: random.Rng) -> Text {
+  if rng.below(2) == 0 { @random_name(edit rng) } else { @random_list(edit rng) }
+}
+
+fn World.random_deal(self, edit rng: random.Rng) -> Deal {
+  first = rng.below(dates.size)
+  last = first + rng.below(dates.size - first)
+  Deal {
+    kind: pick(edit rng, ["exclusive", "nonexclusive"]),
+    buyer: if rng.below(3) == 0 { none } else { pick(edit rng, ["Ann", " BO ", "Cy"]) },
+    territories: @countries.random_wish(edit rng),
+    languages: @languages.random_wish(edit rng),
+    media: @media.random_wish(edit rng),
+    first,
+    last: if rng.below(4) == 0 { none } else { last },
+  }
+}
+
+// The days after 2028-03-03 are judged by that one.
+fn World.rights_of(self, deal: Deal) -> List<Text> {
+  first = calendar[min(deal.first, dates.size)]
+  last: Text = if deal.last is some(at) { calendar[min(at, dates.size)] } else { "perpetual" }
+  places = @countries.expand(deal.territories)
+  @rights(places, deal.languages, deal.media, "{first} to {last}").keys()
+}
+
+fn Row.is_to(self, buyer: Text?) -> Bool {
+  @is_grant() and buyer is some(name) and name.trim().lower_ascii() == @buyer.lower_ascii()
+}
+
+// A line of an answer, and the rights that it's about.
+type Entry { summary: Text, rights: Set<Text> }
+
+fn entry_of(summary: Str, rights: [Text]) -> List<Entry> {
+  if rights.is_empty() { [] } else { [Entry { summary, rights: Set.of(rights) }] }
+}
+
+fn shared_with(rows: [Row], rights: [Text], prefix: Str = "") -> List<Entry> {
+  rows.flat_map(row => entry_of(prefix + row.citation(), rights.filter(one => row.rights.has(one))))
+}
+
+fn World.in_the_way(self, rows: [Row], deal: Deal) -> List<Entry> {
+  rights = @rights_of(deal)
+  is_exclusive = deal.kind == "exclusive"
+  grants = rows.filter(row => {
+    row.is_grant() and not row.is_to(deal.buyer) and (is_exclusive or row.kind == "exclusive")
+  })
+
+  not_ours_alone = rights.filter(right => {
+    is_exclusive and is_owned(rows, right) and not is_under(rows, "owned exclusively", right)
+  })
+
+  shared_with(rows.filter(row => row.kind == "holdback") + grants, rights)
+    + entry_of("not owned", rights.filter(right => not is_owned(rows, right)))
+    + entry_of("not owned exclusively", not_ours_alone)
+}
+
+fn World.can_sell(self, rows: [Row], deal: Deal) -> Bool { @in_the_way(rows, deal).is_empty() }
+
+// Tries every run of the deal's days, the longest and then the earliest first.
+fn World.shorter(self, rows: [Row], deal: Deal) -> Deal? {
+  var runs = List<Deal>()
+  if deal.last is none {
+    for first in deal.first..=dates.size { runs.push(Deal { ..deal, first }) }
+  }
+
+  end = deal.last else dates.size
+  for extra_days in reverse 0..=end - deal.first {
+    for first in deal.first..=end - extra_days {
+      runs.push(Deal { ..deal, first, last: first + extra_days })
+    }
+  }
+
+  runs.first_where(run => @can_sell(rows, run))
+}
+
+fn World.later(self, rows: [Row], deal: Deal) -> Deal? {
+  for first in deal.first + 1..=dates.size {
+    moved = Deal { ..deal, first, last: deal.last.map(last => last + first - deal.first) }
+    if @can_sell(rows, moved) { return moved }
+  }
+
+  none
+}
+
+// What the answer to a deal says of one title. `Only in` names each country by itself.
+type Answer {
+  findings: Findings,
+  verdict: Text,
+  entries: List<Entry> = [],
+  offers: List<Text> = [],
+}
+
+fn World.modeled_answer(self, all_rows: [Row], title: Str, deal: Deal) -> Answer {
+  rows = all_rows.filter(row => row.title == title)
+  findings = @modeled(rows, title, [], Question {})
+  sold = shared_with(rows.filter(row => row.is_to(deal.buyer)), @rights_of(deal), "Already sold: ")
+  if @can_sell(rows, deal) { return Answer { findings, verdict: "YES", entries: sold } }
+
+  var offers = List<Text>()
+  countries = @countries.expand(deal.territories)
+    .filter(country => @can_sell(rows, Deal { ..deal, territories: country }))
+  if not countries.is_empty() { offers.push("Only in: {countries.join("; ")}") }
+  if @shorter(rows, deal) is some(run) { offers.push("Shorter: {run.period()}") }
+  if @later(rows, deal) is some(moved) { offers.push("Later: {moved.period()}") }
+  Answer { findings, verdict: "NO", entries: @in_the_way(rows, deal) + sold, offers }
+}
+
+fn World.read_answer(self, section: Str) -> Answer {
+  verdict = if section.contains("\n  YES\n") { "YES" } else { "NO" }
+  (before, some(body)) = section.cut_text("\n  {verdict}\n") else panic("a title has a verdict")
+  var answer = Answer { findings: @read_section(before), verdict }
+  for line in body.trim().lines().map(each => each.trim()) {
+    if line.strip_prefix("Only in: ") is some(list) {
+      answer.offers.push("Only in: {@countries.expand(list).join("; ")}")
+    } else if line.starts_with("Shorter: ") or line.starts_with("Later: ") {
+      answer.offers.push(line)
+    } else if line.strip_prefix("in ") is some(extent) {
+      lists = extent.split_text(" | ").list()
+      for right in @rights(@countries.expand(lists[0]), lists[1], lists[2], lists[3]) {
+        is_new = answer.entries[answer.entries.size - 1].rights.add(right)
+        expect is_new
+      }
+    } else if answer.entries.last()?.summary != line {
+      expect answer.offers.is_empty()
+      answer.entries.push(Entry { summary: line, rights: Set() })
+    }
+  }
+
+  answer
+}
+
+fn World.check_deal(self, rows: [Row], deal: Deal) {
+  outcome = run_command(". {deal.options()}")
+  (report, some(tally)) = outcome.stdout.cut_text("\nCan be sold: ") else panic("there's a tally")
+  sections = report.split_text("== ").list()[1..]
+  expected = titles.map(title => @modeled_answer(rows, title, deal))
+  expect sections.map(section => @read_answer(section)) == expected
+
+  sellable = expected.filter(one => one.verdict == "YES").map(one => "  {one.findings.title}\n")
+  expect tally == "{sellable.size} of {titles.size}\n" + sellable.join("")
+  expect outcome.exit_code
+    == if expected.all(one => one.findings.conflicts.is_empty()) { 0 } else { 1 }
+}
+
+fn check_random_deals(seed: Size, sizes: (Size, Size, Size), count: Size) {
+  scenarios.run(main.main, autostart: false, () => {
+    var rng = random.new(u64(seed))
+    world = random_world(edit rng, sizes)
+    rows = world.write_random_files(edit rng)
+    for _ in 0..count { world.check_deal(rows, world.random_deal(edit rng)) }
+  })
+}
+
+test "the answer to a deal is just the model's" with scenarios {
+  check_random_deals(each(0..100), (7, 3, 2), 5)
+}
+
+test "the answer to a deal matches the model with more than 64 names of a kind" with scenarios {
+  check_random_deals(each(0..3), each((130, 1, 1), (2, 70, 1), (2, 1, 70)), 2)
 }
