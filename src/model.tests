@@ -1,7 +1,7 @@
 // Checks the printed report against a model that judges each right on each day by itself. The model
 // is written from SPEC.md, NOTES.md and README.md, and shares no code with the program.
 import random
-import server/scenarios { run_command, write_file }
+import server/scenarios { read_file, run_command, write_file }
 import ./main
 
 const titles: List<Text> = ["One", "Two", "Three"]
@@ -581,16 +581,63 @@ fn World.check_deal(self, rows: [Row], deal: Deal) {
     == if expected.all(one => one.findings.conflicts.is_empty()) { 0 } else { 1 }
 }
 
+// Asks for each counteroffer in the words that were printed.
+fn check_counteroffers(title: Str, deal: Deal) {
+  for line in run_command(". --title {title} {deal.options()}").stdout.lines() {
+    offer = match line.trim().cut_text(": ") {
+      ("Only in", some(list)) => Deal { ..deal, territories: list }
+      ("Shorter" | "Later", some(period)) => {
+        (start, some(end)) = period.cut_text(" to ") else panic("a period has two ends")
+        first = calendar.find(start) else panic("the calendar has every start")
+        expect end == "perpetual" or calendar.has(end)
+        Deal { ..deal, first, last: calendar.find(end) }
+      }
+      else => continue
+    }
+
+    expect run_command(". --title {title} {offer.options()}").stdout.contains("\n  YES\n")
+  }
+}
+
+// Returns the rights under each line that ends with these words.
+fn rights_under(output: Str, words: Str) -> List<Text> {
+  output.split_text("{words}\n").list()[1..].map(rest => "{rest.cut('\n').0.trim()}")
+}
+
+// Adds the deal to the grants for one run, and compares its conflicts with the answer.
+fn check_signing(title: Str, deal: Deal) {
+  answer = run_command(". --title {title} {deal.options()}").stdout
+  grants = read_file("grants.csv") else panic("the grants were written")
+  buyer = deal.buyer else "Newcomer"
+  scope = "{deal.territories},{deal.languages},{deal.media},{calendar[deal.first]},{deal.end()}"
+  write_file("grants.csv", "{grants}New,{buyer},{deal.kind},{title},{scope}\n")
+  report = run_command(". --title {title}").stdout
+  write_file("grants.csv", grants)
+
+  flags =
+    report.split_text("\n\n").filter(part => part.contains("CONFLICT") and part.contains("New ("))
+  expect answer.contains("\n  YES\n") == flags.is_empty()
+  for lack in ["owned", "owned exclusively"] {
+    expect rights_under(answer, "not {lack}") == rights_under(flags.join("\n"), "isn't {lack}")
+  }
+}
+
 fn check_random_deals(seed: Size, sizes: (Size, Size, Size), count: Size) {
   scenarios.run(main.main, autostart: false, () => {
     var rng = random.new(u64(seed))
     world = random_world(edit rng, sizes)
     rows = world.write_random_files(edit rng)
-    for _ in 0..count { world.check_deal(rows, world.random_deal(edit rng)) }
+    for _ in 0..count {
+      deal = world.random_deal(edit rng)
+      world.check_deal(rows, deal)
+      title = pick(edit rng, titles)
+      check_counteroffers(title, deal)
+      check_signing(title, deal)
+    }
   })
 }
 
-test "the answer to a deal is just the model's" with scenarios {
+test "a deal's answer is the model's, and holds when it's signed or countered" with scenarios {
   check_random_deals(each(0..100), (7, 3, 2), 5)
 }
 
