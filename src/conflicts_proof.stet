@@ -83,6 +83,21 @@ proof fn shown_gap_is_unowned(
   }
 }
 
+pub proof fn extent_has_a_right(extent: Extent) {
+  claim any right: Right { is_in(extent, right) }
+
+  prove every country: Id {
+    every language: Id {
+      every medium: Id {
+        right = Right { country, language, medium, day: extent.period.first }
+        if is_in(extent, right) {
+          any one: Right { is_in(extent, one) }
+        }
+      }
+    }
+  }
+}
+
 proof fn clash_breaks_a_promise(clauses: [Clause], clash: Clash) {
   require clash.first < clash.second < clauses.size
   require contradict(clauses[clash.first], clauses[clash.second])

@@ -149,6 +149,8 @@ pub fn write_answer<E>(
   deal: Deal,
   add: fn([u8]) fails E,
 ) -> Bool {
+  claim if succeeds { result == deals.can_be_sold(clauses, deal) }
+
   obstacles = deals.obstacles(clauses, deal)
   is_yes = obstacles.is_empty()
   add("\n" + line(1, if is_yes { "YES" } else { "NO" }))
