@@ -119,8 +119,32 @@ pub spec fn is_asked(asked: Request, options: Options, known: Vocabulary) -> Boo
     }
 }
 
+pub spec fn is_deal_asked(asked: Deal?, options: Options, known: Vocabulary) -> Bool {
+  opaque
+  some(deal) = asked else return options.sale is none and options.buyer is none
+  extent = deal.extent
+  options.sale == deal.sale
+    and options.buyer == deal.buyer
+    and (if deal.buyer is some(buyer) { names.key(buyer).size > 0 })
+    and options.from is not none
+    and options.view is :country
+    and (every id: Id {
+      extent.countries.has(id) == is_chosen(known.countries, options.territories, id)
+    })
+    and (every id: Id {
+      extent.languages.has(id) == is_chosen(known.languages, options.languages, id)
+    })
+    and (every id: Id {
+      extent.media.has(id) == is_chosen(known.media, options.media, id)
+    })
+    and every day: Day {
+      extent.period.has(day) == is_between(options.from, options.to, day)
+    }
+}
+
 pub fn resolve(options: Options, known: Vocabulary) -> Request {
   claim if succeeds { is_asked(result, options, known) }
+  claim if succeeds { is_deal_asked(result.deal, options, known) }
 
   deal = chosen_deal(options, known)
   titles = chosen_titles(known.titles, options.titles)
@@ -139,6 +163,8 @@ pub fn resolve(options: Options, known: Vocabulary) -> Request {
 }
 
 fn chosen_deal(options: Options, known: Vocabulary) -> Deal? {
+  claim if succeeds { is_deal_asked(result, options, known) }
+
   if options.buyer is some(buyer) {
     if options.sale is none { fail Mistake { message: "--buyer needs --sell" } }
     if names.key(buyer).is_empty() { fail Mistake { message: "--buyer is blank" } }
