@@ -56,6 +56,19 @@ for view in country group; do
   grep -q 'CONFLICT.*owned exclusively$' report
 done
 
+# The first deal meets every row, and few rows are in the way of the second.
+for scope in '--from 2020-01-01' '--territories C7 --media M1 --from 2027-01-01 --to 2028-12-31'; do
+  start=$(date +%s)
+  code=0
+  "$PROGRAM" . --sell exclusive $scope > answer 2> errors || code=$?
+  echo "$titles titles with --sell exclusive $scope took $(( $(date +%s) - start )) s"
+
+  [ "$code" = 1 ]
+  [ "$(grep -c '^  CONFLICT' answer)" = "$(grep -c '^  CONFLICT' report)" ]
+  [ "$(grep -cxE '  (YES|NO)' answer)" = "$titles" ]
+  grep -qx "Can be sold: $(grep -cx '  YES' answer) of $titles" answer
+done
+
 # One more title has an answer that's known, and that lies in the last names of each kind.
 echo 'title,Known' >> names.csv
 echo 'A,Known,World except C64,all,all,2020-01-01,perpetual,exclusive' >> owned.csv
@@ -77,6 +90,21 @@ diff - report <<'END'
       2020-01-01 to 2029-12-31  available
       2030-01-01 to 2030-12-31  blocked            G (exclusive to Kino)
       2031-01-01 to perpetual   available
+END
+
+"$PROGRAM" . --title Known --sell exclusive --territories 'all except C64' \
+  --from 2029-01-01 --to 2030-06-30 > answer
+diff - answer <<END
+== Known ==
+
+  NO
+    G (exclusive to Kino) at grants.csv:$(grep -c '' grants.csv)
+      in C249 | L39 | M7 | 2030-01-01 to 2030-06-30
+    Only in: World except C64; C249
+    Shorter: 2029-01-01 to 2029-12-31
+    Later: 2031-01-01 to 2032-06-29
+
+Can be sold: 0 of 1
 END
 
 # A report that can't be written mustn't pass for a whole one.
