@@ -1,7 +1,10 @@
 # Notes
 
 ## Open questions
-None.
+- When several parts of a deal aren't owned, should each repeat its `not owned` line? For now it does,
+  as each conflict would. The cases that I was given have only one part.
+- Is a perpetual run always the longest? For now it is, so `Shorter:` prefers it even to a run of
+  thousands of years that ends.
 
 ## Rules that must always hold
 1. I'm never offered a right that we don't own, that's held back or that's granted exclusively,
@@ -35,6 +38,9 @@ Holdbacks still are, even in that buyer's contracts.
   Those of titles that `--title` leaves out aren't, but every row is still checked for mistakes.
 - `--by group` shows only the groups that lie wholly within `--territories`. It's an error if there
   are none.
+- `--sell` is an error if names.csv has no country, no language or no medium, since the deal would
+  cover nothing.
+- An end of 9999-12-31 means perpetual, in a deal too. `Later:` is left out if it would end after that.
 - A grant has to be owned even on the days that its own contract holds it back. Giving way excuses
   it from that one holdback, and from nothing else.
 - A holdback of something that isn't owned is no conflict.

@@ -2,6 +2,7 @@
 
 Reports what a film distributor can still sell. It subtracts grants and holdbacks from the rights
 owned, by territory, language, medium and date, and names the contracts that block the rest.
+It also says which titles can be sold in a deal.
 
     stet build -o tmp/avails
     tmp/avails example
@@ -45,6 +46,48 @@ Options narrow the report: `--title` (which can be repeated), `--territories`, `
 Whatever its status, a window says `not owned exclusively` if any of its countries is owned, but only
 nonexclusively.
 
+## Checking a deal
+`--sell exclusive` or `--sell nonexclusive` gives each title a yes or no, in place of its windows. The
+deal is every combination of `--territories`, `--languages` and `--media`, on every day from `--from`
+to `--to`. A list that's left out means all, and without `--to` the deal is perpetual. It needs
+`--from`, and can't be used with `--by group`.
+
+    $ tmp/avails example --sell exclusive --territories Benelux --languages French \
+        --media streaming --from 2028-01-01 --to 2029-12-31
+    == Night Ferry ==
+
+      NO
+        G-1 (exclusive to Polder Play) at grants.csv:2
+          in Belgium | French | streaming | 2028-01-01 to 2029-06-30
+        Only in: Luxembourg; Netherlands
+        Shorter: 2029-07-01 to 2029-12-31
+        Later: 2029-07-01 to 2031-07-01
+
+    == Salt Orchard ==
+
+      YES
+
+    Can be sold: 1 of 2
+      Salt Orchard
+
+These stand in a deal's way: any holdback, an exclusive grant, and what's `not owned`. For an exclusive
+deal, so do a nonexclusive grant and what's `not owned exclusively`. Each is shown with the rights that
+it takes from the deal. Then come the counteroffers that there are, each of which changes one thing:
+
+| Counteroffer | Is |
+|-|-|
+| Only in | All of the deal's countries in which the rest of it can be sold. |
+| Shorter | The longest run of the deal's days on which it can be sold. The earliest wins a tie. |
+| Later | The earliest later start for the same number of days. A perpetual deal stays perpetual. |
+
+To ask for a counteroffer that ends in `perpetual`, leave out `--to`.
+
+For a renewal, add `--buyer NAME`. That buyer's own grants aren't in the way, and those that share a
+right with the deal are shown as `Already sold`. Holdbacks still are in the way, even in that buyer's
+contracts. Case and extra spaces don't matter, and the name may be new.
+
+Conflicts are shown as in the report, and a `NO` doesn't change the exit code.
+
 ## The files
 The folder holds five comma-separated UTF-8 files, as [example/](example) does. All five must be
 there, even if only with their header row. Columns may be in any order, and others are ignored.
@@ -80,9 +123,9 @@ The exit code is 0 for a report, 1 for a report with conflicts, and 2 if a file 
 wrong or the report couldn't be written. A closed pipe, as after `| head`, ends it quietly with 141.
 
 ## Limits
-- An exclusive grant shows as blocked, even for its own buyer, and two grants to one buyer never
-  contradict each other. So each stand-in for a buyer or a contract needs its own name, such as
-  `TBD 1` and `TBD 2`.
+- The windows show an exclusive grant as blocked, even for its own buyer. Two grants to one buyer
+  never contradict each other, and `--buyer` gets past them all. So each stand-in for a buyer or a
+  contract needs its own name, such as `TBD 1` and `TBD 2`.
 - Cells may have line breaks, so stray quotes are found by counting commas. That can miss a row when
   both quotes fall in rows that also lack cells, or when one falls in a row that's too short to have
   all the required cells.
@@ -109,6 +152,14 @@ asked about:
 - A title's count of conflicts is zero if, and only if, all of its contracts can be honored. A grant
   gives way to its own contract's holdback, but still has to be owned on those days.
 
+**Deals.** For a title's rows:
+- A deal is found sellable if, and only if, adding it to the grants under a new contract name would
+  bring no conflict that names it. For a new buyer, that's just when the report offers all of it.
+- The rights found to be in the way are exactly those that can't be sold, each with every reason and
+  no other. Those found to be already sold are exactly what the buyer's grants share with the deal.
+- Each counteroffer can be sold, and none is missed. There's none with more countries, a longer run,
+  an equal run that's earlier, or an earlier start.
+
 **Names.**
 - A list stands for just what its names cover, less what comes after `except`. It's refused if it
   has an undeclared name, an exception that takes nothing away or nothing left, and otherwise it's
@@ -116,7 +167,7 @@ asked about:
 - The names chosen to print for a set stand for exactly that set, by the same rule. So a group
   that's only partly in it is never named without its exceptions.
 - Options that are accepted ask about just the titles, countries or whole groups, languages, media
-  and days that they name.
+  and days that they name. A deal has just those rights, and the type and buyer that were given.
 
 **Reading.**
 - None of the three files of contracts is left unread.
@@ -137,13 +188,16 @@ asked about:
 - Declaring the names and groups from their files, with nested groups in the right order.
 - That good files and options are accepted, and that bad ones are refused for reasons other than a
   list's names.
-- Passing each title's rows to the subtraction, laying out its answers and conflicts in order and
-  under the right headings, writing names and dates, and the exit code.
+- Passing each title's rows to the subtraction or the check of a deal, laying out its answers and
+  conflicts in order and under the right headings, writing names and dates, and the exit code.
+- How what a deal lacks is split into lines, and the list of titles that can be sold.
 
 For most of those, a test reads the printed report back and compares it, right by right and day by day, with
 a separate model. Its 416 random catalogs have three titles, nested groups, perpetual ends and up to
 250 countries, 130 languages or 70 media, and half have types in owned.csv. They're run with and
-without random options.
+without random options. Another 218 are asked 1,036 random deals, for which the model tries every
+counteroffer. For one title of each deal, the test also asks for the printed counteroffers, and adds
+the deal to grants.csv to see its conflicts.
 
 **Checked as it runs:** a conflict or a label is never about an empty set. Only a bug could break
 that, and the program would stop.
@@ -152,4 +206,5 @@ that, and the program would stop.
 and 65 MB, or 16 seconds and 270 MB with `--by group`, when each title's later years are owned only
 nonexclusively. Memory goes by the largest title, which there has 2,000 grants and prints over 100 MB
 by group. Each window names every contract in its way, so twice as many grants on one title take four
-times the output, time and memory.
+times the output, time and memory. Checking a deal against all 2,000 titles takes 1 or 2 seconds and
+40 MB.
