@@ -154,7 +154,8 @@ asked about:
 
 **Deals.** For a title's rows:
 - A deal is found sellable if, and only if, adding it to the grants under a new contract name would
-  bring no conflict that names it. For a new buyer, that's just when the report offers all of it.
+  bring no conflict that names it. Without a buyer, that's just when the subtraction offers all of
+  it for that type of sale.
 - The rights found to be in the way are exactly those that can't be sold, each with every reason and
   no other. Those found to be already sold are exactly what the buyer's grants share with the deal.
 - Each counteroffer can be sold, and none is missed. There's none with more countries, a longer run,

@@ -91,7 +91,6 @@ pub fn find(clauses: [Clause], deal: Deal) -> Counteroffers {
   ahead = deals.obstacles(clauses, extended)
   proof obstacles_rule_out_days(obstacles, clauses, deal, asked)
   proof obstacles_rule_out_days(ahead, clauses, deal, onward)
-  prove not sells_during(clauses, deal, asked)
 
   Counteroffers {
     only_in: clear_countries(obstacles, deal.extent.countries),
@@ -129,6 +128,8 @@ fn clear_runs(obstacles: [Obstacle], period: Period) -> List<Period> {
   var runs = List<Period>(), first = period.first
   for done, days in blocked {
     invariant period.has(first) and every earlier in blocked[..done] { earlier.last < first }
+
+    // The runs so far are clear, and they hold every clear run that starts before `first`.
     invariant every run in runs { is_within(run, period) and avoids(run, obstacles) }
     invariant every other: Period {
       if period.first <= other.first < first and avoids(other, obstacles) {
