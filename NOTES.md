@@ -1,17 +1,19 @@
 # Notes
 
 ## Open questions
-- When several parts of a deal aren't owned, should each repeat its `not owned` line? For now it does,
-  as each conflict would. The cases that I was given have only one part.
-- Is a perpetual run always the longest? For now it is, so `Shorter:` prefers it even to a run of
-  thousands of years that ends.
+- Should `--min-days` leave out a short window that's part of a longer run of days that can be sold?
+  The ticket says to leave out each short window, but here that would break rule 3. Say that 60
+  `available` days are followed by 60 that are `nonexclusive only`. With `--min-days 90` both would
+  go, though a nonexclusive license of 120 days can be sold. So for now both stay, even though the
+  `available` one is too short for an exclusive sale. None of the ticket's cases has such a run.
 
 ## Rules that must always hold
 1. I'm never offered a right that we don't own, that's held back or that's granted exclusively,
    even for a day.
 2. A right with a nonexclusive grant is offered for more nonexclusive sales, and never for an
    exclusive one.
-3. Nothing that I could sell is missing from the report.
+3. Nothing that I could sell is missing from the report. With `--min-days N`, I can sell a license of
+   N days or more, or a perpetual one, that falls within `--from` and `--to`.
 4. A group never looks wholly available when one of its countries isn't.
 5. The report names every contract that's in my way, and no other.
 6. A misspelled name or a missing file never frees a right: it stops the report.
@@ -28,6 +30,8 @@
     run or an earlier start.
 13. A `NO` shows every right of the deal that can't be sold, with every reason, and nothing else as
     in the way.
+14. Every window that's shown with `--min-days` has the same dates, status and reasons as without it.
+15. `--min-days N` never leaves out a window of N days or more, and `--min-days 1` changes nothing.
 
 Rules 1, 2 and 7 have one exception: with `--buyer`, that buyer's own grants aren't in a deal's way.
 Holdbacks still are, even in that buyer's contracts.
@@ -38,9 +42,14 @@ Holdbacks still are, even in that buyer's contracts.
   Those of titles that `--title` leaves out aren't, but every row is still checked for mistakes.
 - `--by group` shows only the groups that lie wholly within `--territories`. It's an error if there
   are none.
+- With `--by group`, `--min-days` counts the days on which the whole group can be sold. So a short
+  window goes even if it's next to one that's `in part only`. The report by country still has it for
+  the countries that can be sold for longer.
 - `--sell` is an error if names.csv has no country, no language or no medium, since the deal would
   cover nothing.
 - An end of 9999-12-31 means perpetual, in a deal too. `Later:` is left out if it would end after that.
+- A perpetual run is always the longest, so `Shorter:` prefers it to any that ends.
+- Each part of a deal that isn't owned repeats its `not owned` line.
 - A grant has to be owned even on the days that its own contract holds it back. Giving way excuses
   it from that one holdback, and from nothing else.
 - A holdback of something that isn't owned is no conflict.
