@@ -238,7 +238,7 @@ table status_under(
   :exclusive    | false | false | false => :available
 }
 
-fn Status.is_on_offer(self) -> Bool { self is :available | :nonexclusive_only }
+pub fn Status.is_on_offer(self) -> Bool { self is :available | :nonexclusive_only }
 
 // A territory can be sold only in a way that each of its countries can.
 fn whole_status(countries: [Status]) -> Status {
