@@ -9,6 +9,7 @@ import ./deals { Deal, Reason }
 import ./labels
 import ./request { Request }
 import ./rights { Clause, Id, Kind }
+import ./scraps { MinDays }
 import ./sheet
 import ./timeline { Status, Window }
 import ./vocabulary { Vocabulary }
@@ -84,16 +85,16 @@ pub fn write_rights<E>(
   asked: Request,
   add: fn([u8]) fails E,
 ) {
-  var is_any_owned = false
+  var is_any_shown = false
   for part in availability.by_territory(clauses, asked.query) {
-    details = of_territory(known, part.answer)
+    details = of_territory(known, part.answer, asked.min_days)
     if details.is_empty() { continue }
     add("\n" + line(1, heading(known, asked, part.ids)))
     add(details)
-    is_any_owned = true
+    is_any_shown = true
   }
 
-  if not is_any_owned { add("\n" + line(1, "No owned rights to show.")) }
+  if not is_any_shown { add("\n" + line(1, "No owned rights to show.")) }
 }
 
 fn heading(known: Vocabulary, asked: Request, positions: [Id]) -> Text {
@@ -107,12 +108,12 @@ fn heading(known: Vocabulary, asked: Request, positions: [Id]) -> Text {
   }
 }
 
-fn of_territory(known: Vocabulary, by_language: ByLanguage) -> Text {
+fn of_territory(known: Vocabulary, by_language: ByLanguage, min_days: MinDays) -> Text {
   var text = ""
   for languages in by_language {
     language_names = labels.of_set(known.languages, BitSet.of(languages.ids))
     for media in languages.answer {
-      rows = media.answer.filter_map(of_window)
+      rows = of_windows(media.answer, min_days)
       if rows.is_empty() { continue }
       medium_names = labels.of_set(known.media, BitSet.of(media.ids))
       text += line(2, "Languages: {language_names} | Media: {medium_names}")
@@ -121,6 +122,16 @@ fn of_territory(known: Vocabulary, by_language: ByLanguage) -> Text {
   }
 
   text
+}
+
+fn of_windows(windows: [Window], min_days: MinDays) -> List<Text> {
+  var rows = List<Text>()
+  for at, window in windows {
+    if scraps.is_scrap(windows, at, min_days) { continue }
+    if of_window(window) is some(row) { rows.push(row) }
+  }
+
+  rows
 }
 
 fn of_window(window: Window) -> Text? {

@@ -8,6 +8,7 @@ import ./conflicts { Extent }
 import ./deals { Deal, Sale }
 import ./names { Group, Mistake, Names }
 import ./rights { Day, Id, Period }
+import ./scraps { MinDays }
 import ./vocabulary { Vocabulary }
 
 // Reports which rights are still for sale, and which contracts block the rest.
@@ -20,6 +21,7 @@ pub data Options {
   from: time.Date?,       // the first day to show
   to: time.Date?,         // the last day to show
   view: View = :country,  // show each country, or each group as a whole
+  min_days: MinDays?,     // leave out what can't be part of a license of this many days
   sale: Sale?,            // say if each title can be sold in these rights, on these days
   buyer: Text?,           // with --sell, whose own grants aren't in the way
 }
@@ -33,13 +35,14 @@ pub Options is cli.Cli {
   from as "--from DATE",
   to as "--to DATE",
   view as "--by",
+  min_days as "--min-days N",
   sale as "--sell",
   buyer as "--buyer NAME"
 }
 
 pub type View = country | group
 
-pub data Request { titles: List<Id>, view: View, query: Query, deal: Deal? }
+pub data Request { titles: List<Id>, view: View, query: Query, min_days: MinDays, deal: Deal? }
 
 // An option that's left out stands for all the names of its kind.
 pub spec fn is_chosen(known: Names, option: Text?, id: Id) -> Bool {
@@ -159,7 +162,8 @@ pub fn resolve(options: Options, known: Vocabulary) -> Request {
     period: period_between(options.from, options.to),
   }
 
-  Request { titles: titles.list(), view: options.view, query, deal }
+  min_days = options.min_days else 1
+  Request { titles: titles.list(), view: options.view, query, min_days, deal }
 }
 
 fn chosen_deal(options: Options, known: Vocabulary) -> Deal? {
@@ -171,6 +175,10 @@ fn chosen_deal(options: Options, known: Vocabulary) -> Deal? {
   }
 
   sale = try options.sale
+  if options.min_days is not none {
+    fail Mistake { message: "--sell can't be used with --min-days, since a deal has its own dates" }
+  }
+
   if options.from is none { fail Mistake { message: "--sell needs --from" } }
   if options.view is :group {
     fail Mistake { message: "--sell can't be used with --by group" }
