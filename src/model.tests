@@ -167,6 +167,7 @@ type Question {
   media: Text = "all",
   first: Text = dates[0],
   last: Text = "perpetual",
+  min_days: Size = 1,
 }
 
 // Each option is given half of the time.
@@ -252,6 +253,25 @@ type Findings { title: Text, verdicts: Map<Text, List<Text>> = Map(), conflicts:
 
 fn clash_of(a: Str, b: Str, right: Str) -> Text { "{min(a, b)}, {max(a, b)}: {right}" }
 
+fn is_on_offer(verdicts: Map<Text, List<Text>>, right: Str) -> Bool {
+  verdicts.get(right) is some(said) and said[0] is "available" | "nonexclusive only"
+}
+
+// Tries every license that's long enough, and has this right's day.
+fn can_be_licensed(verdicts: Map<Text, List<Text>>, right: Str, min_days: Size) -> Bool {
+  (scope, some(day)) = right.cut_last(' ') else panic("a right has four words")
+  for first in 0..days.size {
+    for last in first..days.size {
+      term = days[first..last + 1]
+      is_long_enough = term.size >= min_days or days[last] == "perpetual"
+      can_be_sold = term.all(one => is_on_offer(verdicts, "{scope} {one}"))
+      if is_long_enough and can_be_sold and term.has(day) { return true }
+    }
+  }
+
+  false
+}
+
 fn World.modeled(self, all_rows: [Row], title: Str, places: [Text], asked: Question) -> Findings {
   rows = all_rows.filter(row => row.title == title)
   var findings = Findings { title }
@@ -260,6 +280,13 @@ fn World.modeled(self, all_rows: [Row], title: Str, places: [Text], asked: Quest
     if verdict(rows, @countries.members(place).map(country => "{country} {rest}")) is some(found) {
       findings.verdicts[right] = found
     }
+  }
+
+  if asked.min_days > 1 {
+    all = findings.verdicts
+    findings.verdicts.retain((right, _) => {
+      not is_on_offer(all, right) or can_be_licensed(all, right, asked.min_days)
+    })
   }
 
   for grant in rows.filter(row => row.is_grant()) {
@@ -401,6 +428,60 @@ test "the report matches the model when languages and media have exceptions" wit
 // A set of names takes another word of memory for each 64 of them.
 test "the report matches the model with more than 64 names of a kind" with scenarios {
   check_random_contracts(each(0..6), each((250, 2, 1), (2, 130, 1), (2, 1, 70)))
+}
+
+// Returns each window's line, after those of the title and the two headings that it's under. A
+// heading mustn't be empty, and a title has to say so if it has no window.
+fn headed_windows(report: Str) -> List<Text> {
+  var windows = List<Text>()
+  for section in report.split_text("== ").list()[1..] {
+    parts = section.split_text("\n\n").list()
+    headed =
+      parts.filter(part => part.starts_with("  Countries: ") or part.starts_with("  Groups: "))
+    expect headed.is_empty() == section.contains("No owned rights to show.")
+    for part in headed {
+      scopes = part.trim().split_text("\n    Languages: ").list()
+      expect scopes.size > 1
+      for scope in scopes[1..] {
+        lines = scope.lines()
+        expect lines.size > 1
+        for line in lines[1..] { windows.push("{parts[0]} {scopes[0]} {lines[0]} {line}") }
+      }
+    }
+  }
+
+  windows
+}
+
+// The model judges days, so this checks that they're in the same windows, headings and order.
+fn check_only_windows_go(asked: Question, view: Str, min_days: Size) {
+  whole = run_command(". --by {view}{asked.options}")
+  trimmed = run_command(". --by {view}{asked.options} --min-days {min_days}")
+  if min_days == 1 { expect trimmed == whole }
+  expect trimmed.exit_code == whole.exit_code and trimmed.stderr == whole.stderr
+  if whole.exit_code == 2 { return }
+  shown = headed_windows(trimmed.stdout)
+  expect shown == headed_windows(whole.stdout).filter(window => shown.has(window))
+}
+
+fn check_random_min_days(seed: Size) {
+  scenarios.run(main.main, autostart: false, () => {
+    var rng = random.new(u64(seed))
+    world = random_world(edit rng, (7, 3, 2))
+    rows = world.write_random_files(edit rng)
+    for asked in [Question {}, world.random_question(edit rng)] {
+      min_days = [1, 2, 3, 4, 5, 100_000][rng.below(6)]
+      options = "{asked.options} --min-days {min_days}"
+      for view in ["country", "group"] {
+        world.check_answer(rows, Question { ..asked, options, min_days }, view)
+        check_only_windows_go(asked, view, min_days)
+      }
+    }
+  })
+}
+
+test "--min-days leaves out just the days that no license could have" with scenarios {
+  check_random_min_days(each(0..75))
 }
 
 // Every contract treats the days from 2028-03-03 on alike, so no later start is worth trying. These
