@@ -107,6 +107,7 @@ pub spec fn is_asked(asked: Request, options: Options, known: Vocabulary) -> Boo
   }
 
   asked.view == options.view
+    and asked.min_days == (options.min_days else 1)
     and has_territories
     and (every id: Id {
       asked.titles.has(id) == is_title_chosen(known.titles, options.titles, id)
@@ -131,6 +132,7 @@ pub spec fn is_deal_asked(asked: Deal?, options: Options, known: Vocabulary) -> 
     and (if deal.buyer is some(buyer) { names.key(buyer).size > 0 })
     and options.from is not none
     and options.view is :country
+    and options.min_days is none
     and (every id: Id {
       extent.countries.has(id) == is_chosen(known.countries, options.territories, id)
     })
