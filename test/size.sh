@@ -54,6 +54,17 @@ for view in country group; do
   [ "$(grep -c '^== ' report)" = "$titles" ]
   [ "$(grep -c '^  CONFLICT' report)" = "$(tr -cd 0-9 < errors)" ]
   grep -q 'CONFLICT.*owned exclusively$' report
+
+  # At its largest, --min-days has to look at the neighbors of nearly every window on offer.
+  start=$(date +%s)
+  code=0
+  "$PROGRAM" . --by "$view" --min-days 100000 > trimmed 2> errors || code=$?
+  echo "$titles titles by $view with --min-days took $(( $(date +%s) - start )) s"
+
+  [ "$code" = 1 ]
+  [ "$(grep -c '' trimmed)" -lt "$(grep -c '' report)" ]
+  staying='^== |^  CONFLICT|^ {6}.{26}(blocked|in part only)| to perpetual '
+  [ "$(grep -E "$staying" trimmed | cksum)" = "$(grep -E "$staying" report | cksum)" ]
 done
 
 # The first deal meets every row, and few rows are in the way of the second.
