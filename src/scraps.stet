@@ -100,10 +100,14 @@ pub proof fn scraps_are_what_cannot_be_sold(
 
   offered_is_sellable(windows, clauses, countries, language, medium, period)
   (first, last) = run_around(windows, at)
+
+  // The run starts and ends within the period.
   are_in_order(windows, period, 0, first)
+  are_in_order(windows, period, last, windows.size - 1)  // The prover could do without this.
+
+  // It has the window's days, and each of its days is in one of its windows.
   are_in_order(windows, period, first, at)
   are_in_order(windows, period, at, last)
-  are_in_order(windows, period, last, windows.size - 1)
   leave_no_gap(windows, period, first, last)
 
   // The whole run can be sold as one license, if it's long enough.
