@@ -46,11 +46,23 @@ Options narrow the report: `--title` (which can be repeated), `--territories`, `
 Whatever its status, a window says `not owned exclusively` if any of its countries is owned, but only
 nonexclusively.
 
+## Leaving out the scraps
+`--min-days N` gives the fewest days that can be sold, from 1 to 100000. The report then leaves out
+each `available` or `nonexclusive only` window of fewer than N days, unless it's part of an unbroken
+run of such windows that has N days or more. One license could span that run, though perhaps only a
+nonexclusive one.
+
+- Both ends count, and days outside `--from` and `--to` don't. What ends in `perpetual` is always long
+  enough.
+- `blocked` and `in part only` windows stay, and so do conflicts.
+- The headings are the same, but one with no window left goes. A title with none left says
+  `No owned rights to show.`
+
 ## Checking a deal
 `--sell exclusive` or `--sell nonexclusive` gives each title a yes or no, in place of its windows. The
 deal is every combination of `--territories`, `--languages` and `--media`, on every day from `--from`
 to `--to`. A list that's left out means all, and without `--to` the deal is perpetual. It needs
-`--from`, and can't be used with `--by group`.
+`--from`, and can't be used with `--by group` or `--min-days`.
 
     $ tmp/avails example --sell exclusive --territories Benelux --languages French \
         --media streaming --from 2028-01-01 --to 2029-12-31
@@ -144,6 +156,11 @@ asked about:
 - A window has exactly the grants and holdbacks that cover it, and knows whether all of its
   countries are owned, and whether any is owned only nonexclusively.
 
+**Scraps.** For the windows that the subtraction finds:
+- A window on offer is taken for a scrap if, and only if, none of its days could be in a license
+  that's long enough, falls within the days asked about, and can be sold in all of its countries.
+- No other window is, and nor is one that's perpetual or has N days or more. With an N of 1, none is.
+
 **Conflicts.**
 - Every pair of a title's rows that contradict each other is found, and no other pair. The rights
   that two rows share are worked out exactly.
@@ -168,7 +185,8 @@ asked about:
 - The names chosen to print for a set stand for exactly that set, by the same rule. So a group
   that's only partly in it is never named without its exceptions.
 - Options that are accepted ask about just the titles, countries or whole groups, languages, media
-  and days that they name. A deal has just those rights, and the type and buyer that were given.
+  and days that they name. A deal has just those rights, and the type and buyer that were given. N is
+  the number that was given, or else 1, and a deal is never accepted with one.
 
 **Reading.**
 - None of the three files of contracts is left unread.
@@ -191,6 +209,7 @@ asked about:
   list's names.
 - Passing each title's rows to the subtraction or the check of a deal, laying out its answers and
   conflicts in order and under the right headings, writing names and dates, and the exit code.
+- That the report leaves out just the scraps and their empty headings, and changes no other line.
 - How what a deal lacks is split into lines, and the list of titles that can be sold.
 
 For most of those, a test reads the printed report back and compares it, right by right and day by day, with
@@ -198,7 +217,8 @@ a separate model. Its 416 random catalogs have three titles, nested groups, perp
 250 countries, 130 languages or 70 media, and half have types in owned.csv. They're run with and
 without random options. Another 218 are asked 1,036 random deals, for which the model tries every
 counteroffer. For one title of each deal, the test also asks for the printed counteroffers, and adds
-the deal to grants.csv to see its conflicts.
+the deal to grants.csv to see its conflicts. And 150 are run with `--min-days`, for which the model
+tries every license. Each window that's left is also looked for in the report without it.
 
 **Checked as it runs:** a conflict or a label is never about an empty set. Only a bug could break
 that, and the program would stop.
@@ -208,4 +228,4 @@ and 65 MB, or 16 seconds and 270 MB with `--by group`, when each title's later y
 nonexclusively. Memory goes by the largest title, which there has 2,000 grants and prints over 100 MB
 by group. Each window names every contract in its way, so twice as many grants on one title take four
 times the output, time and memory. Checking a deal against all 2,000 titles takes 1 or 2 seconds and
-40 MB.
+40 MB. `--min-days` makes little difference to the time or the memory.
