@@ -144,8 +144,9 @@ wrong or the report couldn't be written. A closed pipe, as after `| head`, ends 
 - A group's window names every contract in its way, however many there are.
 
 ## What's proved, and what's tested
-The proofs cover each run that finishes, and stop at the text: at one end where it's split into
-cells and names, and at the other where the answers are laid out.
+The proofs cover how the answers are worked out, in each run that finishes. Turning the files and the
+command line into cells, names and dates is only tested, and so is printing the answers. A *right*
+here is one country, language and medium on one day.
 
 **The subtraction.** For a title's rows, and every country or group, language, medium and day that's
 asked about:
@@ -156,18 +157,22 @@ asked about:
 - A window has exactly the grants and holdbacks that cover it, and knows whether all of its
   countries are owned, and whether any is owned only nonexclusively.
 
-**Scraps.** For the windows that the subtraction finds:
-- A window on offer is taken for a scrap if, and only if, none of its days could be in a license
-  that's long enough, falls within the days asked about, and can be sold in all of its countries.
-- No other window is, and nor is one that's perpetual or has N days or more. With an N of 1, none is.
+**Scraps,** the windows that are picked for `--min-days N` to leave out:
+- An `available` or `nonexclusive only` window is a scrap if, and only if, no license that's long
+  enough could include any of its days. The license has to fall within `--from` and `--to`, and be
+  sellable in all of the window's countries. A nonexclusive one counts, so an `available` window that
+  stays may still be too short for an exclusive sale.
+- A window is never a scrap if it's `blocked`, `in part only` or perpetual, or has N days or more.
+  With `--min-days 1` there are no scraps.
 
 **Conflicts.**
 - Every pair of a title's rows that contradict each other is found, and no other pair. The rights
   that two rows share are worked out exactly.
 - The rights found to be granted without being owned are exactly those, and so are the rights found
   to be granted exclusively while owned only nonexclusively.
-- A title's count of conflicts is zero if, and only if, all of its contracts can be honored. A grant
-  gives way to its own contract's holdback, but still has to be owned on those days.
+- A title has no conflict if, and only if, all of its contracts can be honored. Grants with the same
+  buyer's name never contradict each other. A grant gives way to a holdback with the same contract
+  name, but still has to be owned on those days.
 
 **Deals.** For a title's rows:
 - A deal is found sellable if, and only if, adding it to the grants under a new contract name would
@@ -175,8 +180,9 @@ asked about:
   it for that type of sale.
 - The rights found to be in the way are exactly those that can't be sold, each with every reason and
   no other. Those found to be already sold are exactly what the buyer's grants share with the deal.
-- Each counteroffer can be sold, and none is missed. There's none with more countries, a longer run,
-  an equal run that's earlier, or an earlier start.
+- Each counteroffer can be sold, is found whenever there is one, and is the best of its kind: the most
+  countries for `Only in`, the longest and then earliest run for `Shorter`, and the earliest start for
+  `Later`.
 
 **Names.**
 - A list stands for just what its names cover, less what comes after `except`. It's refused if it
@@ -185,23 +191,25 @@ asked about:
 - The names chosen to print for a set stand for exactly that set, by the same rule. So a group
   that's only partly in it is never named without its exceptions.
 - Options that are accepted ask about just the titles, countries or whole groups, languages, media
-  and days that they name. A deal has just those rights, and the type and buyer that were given. N is
-  the number that was given, or else 1, and a deal is never accepted with one.
+  and days that they name. A deal has just those rights, and the type and buyer that were given.
+- `--min-days` is used as given, is 1 if it's left out, and is never accepted with `--sell`.
 
-**Reading.**
+**Reading.** That every row of your files counts is only proved in part, as follows. Stray quotes can
+still hide a row: see Limits, and [REVIEWS.md](REVIEWS.md).
 - None of the three files of contracts is left unread.
-- A file that's accepted was read to its end, and each of its rows was passed on to be read unless
+- A file that's accepted was read to its end, and each row that was found in it was looked at, unless
   all of its cells are blank.
-- A grant or an owned row is taken as exclusive or nonexclusive only if its type says so, or as
-  exclusive if owned.csv has no such column.
+- A grant or an owned row is taken as exclusive or nonexclusive only if its type says so. But if
+  owned.csv has no column headed `type`, as when the heading is misspelled, every row is exclusive.
 - A contract's row that's accepted is added to its own title, with its line and the contract,
   countries, languages, media and dates in its cells, and disturbs no other row.
 - If reading a file fails, or a row or an option is refused, no report is printed.
 
 **Only tested:**
-- Splitting files into cells and lists into names, reading dates, and deciding that two spellings
-  are the same name, contract or buyer. The proofs take those as given.
-- That stray quotes don't hide a row, that a row that's passed on is added or refused, and that an
+- Reading the command line, splitting files into cells and lists into names, finding a cell by its
+  heading, reading dates, and deciding that two spellings are the same name, contract or buyer. The
+  proofs take those as given.
+- The check for stray quotes, that a row that's looked at is either added or refused, and that an
   empty required cell is refused.
 - Reading a row's buyer, and which file's rows are owned, granted or held back.
 - Declaring the names and groups from their files, with nested groups in the right order.
@@ -220,8 +228,8 @@ counteroffer. For one title of each deal, the test also asks for the printed cou
 the deal to grants.csv to see its conflicts. And 150 are run with `--min-days`, for which the model
 tries every license. Each window that's left is also looked for in the report without it.
 
-**Checked as it runs:** a conflict or a label is never about an empty set. Only a bug could break
-that, and the program would stop.
+**Checked as it runs:** a conflict always covers some right, and a printed list of countries, languages
+or media is never empty. Only a bug could break that, and the program would stop.
 
 2,000 titles with 100,000 grants over 250 countries, 40 languages and 8 media take about 3 seconds
 and 65 MB, or 16 seconds and 270 MB with `--by group`, when each title's later years are owned only
