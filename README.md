@@ -192,7 +192,7 @@ asked about:
   that's only partly in it is never named without its exceptions.
 - Options that are accepted ask about just the titles, countries or whole groups, languages, media
   and days that they name. A deal has just those rights, and the type and buyer that were given.
-- `--min-days` is used as given, is 1 if it's left out, and is never accepted with `--sell`.
+- `--min-days` is taken as given, is 1 if it's left out, and is never accepted with `--sell`.
 
 **Reading.** That every row of your files counts is only proved in part, as follows. Stray quotes can
 still hide a row: see Limits, and [REVIEWS.md](REVIEWS.md).
@@ -217,7 +217,8 @@ still hide a row: see Limits, and [REVIEWS.md](REVIEWS.md).
   list's names.
 - Passing each title's rows to the subtraction or the check of a deal, laying out its answers and
   conflicts in order and under the right headings, writing names and dates, and the exit code.
-- That the report leaves out just the scraps and their empty headings, and changes no other line.
+- That the report leaves out just the scraps for that N and their empty headings, and changes no other
+  line.
 - How what a deal lacks is split into lines, and the list of titles that can be sold.
 
 For most of those, a test reads the printed report back and compares it, right by right and day by day, with
