@@ -1,19 +1,13 @@
 # Notes
 
-## Open questions
-- Should `--min-days` leave out a short window that's part of a longer run of days that can be sold?
-  The ticket says to leave out each short window, but here that would break rule 3. Say that 60
-  `available` days are followed by 60 that are `nonexclusive only`. With `--min-days 90` both would
-  go, though a nonexclusive license of 120 days can be sold. So for now both stay, even though the
-  `available` one is too short for an exclusive sale. None of the ticket's cases has such a run.
-
 ## Rules that must always hold
 1. I'm never offered a right that we don't own, that's held back or that's granted exclusively,
    even for a day.
 2. A right with a nonexclusive grant is offered for more nonexclusive sales, and never for an
    exclusive one.
 3. Nothing that I could sell is missing from the report. With `--min-days N`, I can sell a license of
-   N days or more, or a perpetual one, that falls within `--from` and `--to`.
+   N days or more, or a perpetual one, that falls within `--from` and `--to`. `--by group` leaves
+   out the countries that are in none of the groups shown.
 4. A group never looks wholly available when one of its countries isn't.
 5. The report names every contract that's in my way, and no other.
 6. A misspelled name or a missing file never frees a right: it stops the report.

@@ -35,6 +35,9 @@ Options narrow the report: `--title` (which can be repeated), `--territories`, `
           2027-07-01 to 2029-06-30  in part only       G-1 (exclusive to Polder Play)
           2029-07-01 to 2033-12-31  available
 
+It leaves out the countries that are in none of the groups shown, even if they can be sold. The report
+by country has them.
+
 | A window that's | Means |
 |-|-|
 | available | It can be sold, exclusively or not. |
