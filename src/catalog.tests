@@ -118,3 +118,55 @@ test "a type is read alike in owned.csv and grants.csv, and is never guessed" {
     expect parse(with_row(file, "{start},{word}")) fails sheet.Refused { .. }
   }
 }
+
+// A header with just the columns that the file needs, and a good row for it.
+table sample_lines(file: File) -> (Text, Text) {
+  :names               => ("kind,name", "country,FR")
+  :groups              => ("group,members", "North,NL")
+  :owned or :holdbacks => (header, "C,A,BE,all,all,2027-01-01,perpetual")
+  :grants              => ("{header},buyer,type", "G,A,BE,all,all,2027-01-01,perpetual,K,exclusive")
+}
+
+// Returns where the mistakes are, in a catalog that has this text for one of its files.
+fn mistakes_with(file: File, text: Str) -> List<Text> {
+  var sources = Sources {
+    ..with_grant(""),
+    groups: "group,members",
+    owned: header,
+    holdbacks: header,
+  }
+
+  match file {
+    :names => sources.names = text
+    :groups => sources.groups = text
+    :owned => sources.owned = text
+    :grants => sources.grants = text
+    :holdbacks => sources.holdbacks = text
+  }
+
+  _ = parse(sources) catch e {
+    return e.messages.map(message => "{message.cut_text(": ").0}")
+  }
+
+  []
+}
+
+fn with_cell(line: Str, at: Size, value: Str) -> Text {
+  var cells = line.split(',').list()
+  cells.insert(at, value)
+  cells.join(",")
+}
+
+test "in any column of any file, a cell needs a heading unless it's blank" {
+  file = each(File.all)
+  (headings, row) = sample_lines(file)
+  at = each(0..=headings.count(",") + 1)
+  blanks: List<Str> = ["", " ", "\"\t\"", "\u{a0}", "\u{200b}"]
+  for heading in blanks + ["notes", "-"] {
+    for value in blanks + ["NL", " 0 ", "\"\"\"\""] {
+      text = "{with_cell(headings, at, heading)},\n{with_cell(row, at, value)},\n"
+      is_lost = blanks.has(heading) and not blanks.has(value)
+      expect mistakes_with(file, text) == if is_lost { [file.place(2)] } else { [] }
+    }
+  }
+}
