@@ -105,7 +105,8 @@ Conflicts are shown as in the report, and a `NO` doesn't change the exit code.
 
 ## The files
 The folder holds five comma-separated UTF-8 files, as [example/](example) does. All five must be
-there, even if only with their header row. Columns may be in any order, and others are ignored.
+there, even if only with their header row. Columns may be in any order, and others that have a heading
+are ignored.
 
 | File | Columns |
 |-|-|
@@ -122,6 +123,8 @@ there, even if only with their header row. Columns may be in any order, and othe
   names.csv, which the report writes as `all listed`. Groups may nest and overlap.
 - Dates are written `2027-01-31`, and include both ends. An end may be `perpetual`.
 - A row covers every combination of its lists. A contract may have several rows.
+- In all five files, anything but blanks under a blank heading is a mistake. So a group's members go
+  in one cell. Wholly blank columns are fine.
 - If owned.csv has a type column, every row needs a type. Without it, every row is exclusive. A right
   is owned exclusively on a day if any exclusive row covers it.
 

@@ -64,6 +64,7 @@ pub fn each_row(file: File, text: Str, columns: [Str], visit: fn(csv.Reader) fai
 fn visit_row(row: csv.Reader, columns: [Str], visit: fn(csv.Reader) fails Mistake) {
   check_no_row_is_hidden(row.row, columns.size)
   visit(row)
+  check_cells_have_headings(row)
 }
 
 pub fn cell(row: csv.Reader, column: Str) -> Text {
@@ -76,6 +77,17 @@ fn check_no_row_is_hidden(cells: [Text], needed_columns: Size) {
   for value in cells {
     if (value.has('\n') or value.has('\r')) and value.count(",") >= needed_columns - 1 {
       fail Mistake { message: "a quoted cell takes in what looks like a later row" }
+    }
+  }
+}
+
+// What's under a blank heading has probably spilled over from another column.
+fn check_cells_have_headings(row: csv.Reader) {
+  for at, value in row.row {
+    if row.names[at].is_blank() and not value.is_blank() {
+      fail Mistake {
+        message: "\"{names.tidy(value)}\" is in column {at + 1}, which has no heading",
+      }
     }
   }
 }
