@@ -53,7 +53,7 @@ Holdbacks still are, even in that buyer's contracts.
 - An empty cell in a required column is an error, and so is a list that covers nothing. A row of
   empty cells is skipped.
 - Every row needs as many cells as the header, even if they're empty. No two columns may have the
-  same name, even if they're ignored.
+  same name, even if they're ignored. A blank heading is no name.
 - A line break in a cell counts as a space, so it doesn't separate the names of a list.
 - A file that's a link to somewhere outside the folder is refused.
 - A cell or a heading with a line break is refused if it has as many commas as a row needs: one in

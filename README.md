@@ -124,7 +124,7 @@ are ignored.
 - Dates are written `2027-01-31`, and include both ends. An end may be `perpetual`.
 - A row covers every combination of its lists. A contract may have several rows.
 - In all five files, anything but blanks under a blank heading is a mistake. So a group's members go
-  in one cell. Wholly blank columns are fine.
+  in one cell. Wholly blank columns are fine, however many.
 - If owned.csv has a type column, every row needs a type. Without it, every row is exclusive. A right
   is owned exclusively on a day if any exclusive row covers it.
 

@@ -23,6 +23,14 @@ pub fn File.refuse(self, line: Size, message: Str) -> Refused {
 
 // Carries on past a row that `visit` rejects, so that the user can mend them all at once.
 pub fn each_row(file: File, text: Str, columns: [Str], visit: fn(csv.Reader) fails Mistake) {
+  emptied = with_blank_headings_emptied(text) catch e {
+    fail file.refuse(e.line, "{e.kind.message()}")
+  }
+
+  visit_rows(file, emptied else text, columns, visit)
+}
+
+fn visit_rows(file: File, text: Str, columns: [Str], visit: fn(csv.Reader) fails Mistake) {
   // A row with a mistake is never just skipped, since the report would then offer what it covers.
   claim if succeeds { visit_row never failed and csv.Reader.next never failed }
 
@@ -59,6 +67,21 @@ pub fn each_row(file: File, text: Str, columns: [Str], visit: fn(csv.Reader) fai
   }
 
   if messages.size > 0 { fail Refused { messages } }
+}
+
+// The reader lets only an empty heading be repeated, and not one of spaces. Returns none if the
+// text will do as it is.
+fn with_blank_headings_emptied(text: Str) -> Text? {
+  var header = csv.reader(text, ','), changes = List<csv.Change>()
+  if not header.next() { return none }
+  for at, heading in header.row {
+    if heading != "" and heading.is_blank() { changes.push(:set(header.row_number, at, "")) }
+  }
+
+  if changes.size < 2 { return none }
+  csv.with_changes(text, csv.Writer.for_programs(','), changes) catch csv.MissingRow(_) {
+    panic("the header was just read")
+  }
 }
 
 fn visit_row(row: csv.Reader, columns: [Str], visit: fn(csv.Reader) fails Mistake) {

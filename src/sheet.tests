@@ -52,3 +52,12 @@ test "wherever spacer rows fall, every row with anything in it is read" {
 
   expect seen == rows.filter(row => filled.has(row))
 }
+
+test "any number of blank columns are fine, even with spaces for headings" {
+  blanks = each(",", ", ", ",\" \"", ",\u{200b}").repeat(each(1, 2, 300))
+  header = each("", "\u{feff}") + "\r\na,b{blanks}"
+  expect rows_read("{header}\r\n1,2{blanks}\r\n", ["a", "b"]) == 1
+  expect each_row(:groups, "{header},\n\n1,2{blanks},x", ["a", "b"], _ => {}) fails Refused {
+    messages: ["groups.csv:4: \"x\" is in column {blanks.count(",") + 3}, which has no heading"],
+  }
+}
