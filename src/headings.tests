@@ -51,3 +51,53 @@ test "members that were typed across columns stop the report" with scenarios {
     refusal(`groups.csv:2: "Netherlands" is in column 3, which has no heading`),
   )
 }
+
+const yes = CommandResult {
+  stdout: "== Night Ferry ==\n\n  YES\n\nCan be sold: 1 of 1\n  Night Ferry\n",
+}
+
+fn lost_type(line: Size, word: Str) -> CommandResult {
+  refusal("owned.csv:{line}: \"{word}\" in column 8 would be ignored, so head the column \"type\"")
+}
+
+test "a type under another heading stops the report" with scenarios {
+  heading = each("exclusivity", "types", "Type:", "")
+  owned = "{columns},{heading}\n{owned_row},nonexclusive\n"
+  expect_answer("France", [("owned.csv", owned)], lost_type(2, "nonexclusive"))
+}
+
+test "another title's type under another heading stops the report" with scenarios {
+  owned = """
+    {columns},Type:
+    {owned_row},exclusive
+    A-2,Salt Orchard,all,all,all,2027-01-01,perpetual, Non-Exclusive\u{20}
+    """
+  expect_answer("France", [("owned.csv", owned)], lost_type(3, "Non-Exclusive"))
+}
+
+test "a note that mentions a type is ignored, and a heading may have a year" with scenarios {
+  owned = "{columns},notes\n{owned_row},was nonexclusive until 2026-12-31\n"
+  holdbacks = "{columns},notes for 2027"
+  expect_answer("France", [("owned.csv", owned), ("holdbacks.csv", holdbacks)], yes)
+}
+
+test "blank columns are ignored, and so is a type beside the type column" with scenarios {
+  groups = "group,members,,\nBenelux,Belgium; Netherlands; Luxembourg, ,\n"
+  owned = "{columns},type,type before renewal\n{owned_row},exclusive,nonexclusive\n"
+  stdout = """
+    == Night Ferry ==
+
+      NO
+        H-2 (holdback) at holdbacks.csv:2
+          in Netherlands | French | streaming | 2030-01-01 to 2030-12-31
+        Later: 2031-01-01 to 2031-12-31
+
+    Can be sold: 0 of 1
+
+    """
+  expect_answer(
+    "Netherlands",
+    [("groups.csv", groups), ("owned.csv", owned), ("holdbacks.csv", benelux_held_back)],
+    CommandResult { stdout },
+  )
+}
