@@ -170,3 +170,31 @@ test "in any column of any file, a cell needs a heading unless it's blank" {
     }
   }
 }
+
+test "whatever would be nonexclusive as a type is never ignored, unless there's a type column" {
+  (headings, row) = sample_lines(:owned)
+  word = each("", " ", "\u{a0}\n", "was ")
+    + each("", "non", "Non-", "NON", "non ", "not ")
+    + each("exclusive", "EXCLUSIVE", "excluſive")
+    + each("", "\t", " until 2030")
+  at = each(0, 3, 7)
+  marked = with_cell(row, at, "\"{word}\"")
+  as_type = Sources { ..with_grant(""), owned: "{with_cell(headings, at, "type")}\n{marked}" }
+  is_nonexclusive = (parse(as_type).clauses_by_title[0][0].contract.kind
+      is :owned_nonexclusively) catch _ {
+    false
+  }
+
+  for heading in ["exclusivity", "Type:", "ty\u{200b}pe", "buyer", "notes"] {
+    misheaded = with_cell(headings, at, heading)
+    expect mistakes_with(:owned, "{misheaded}\n{marked}")
+      == if is_nonexclusive { [File.owned.place(2)] } else { [] }
+    expect mistakes_with(:owned, "{misheaded}, Type\n{marked},exclusive").is_empty()
+    expect mistakes_with(:holdbacks, "{misheaded}\n{marked}").is_empty()
+  }
+}
+
+test "a contract may be named like a type" {
+  row = "Nonexclusive,A,BE,all,all,2027-01-01,perpetual"
+  expect mistakes_with(:owned, "{header.upper_ascii()}\n{row}").is_empty()
+}
