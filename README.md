@@ -127,6 +127,9 @@ are ignored.
   in one cell. Wholly blank columns are fine, however many.
 - If owned.csv has a type column, every row needs a type. Without it, every row is exclusive. A right
   is owned exclusively on a day if any exclusive row covers it.
+- If owned.csv has no type column, an ignored cell that would mean nonexclusive in that column is a
+  mistake: head its column `type`. A longer note that has the word in it is still ignored, and so is
+  such a cell when there is a type column.
 
 ## Contradictions
 Lines marked `CONFLICT` under a title give the file, line and rights of each grant that overlaps

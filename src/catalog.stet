@@ -131,18 +131,41 @@ fn selection(row: csv.Reader, column: Str, among: Names) -> BitSet {
 
 // The type column is optional in owned.csv.
 fn owned_kind(row: csv.Reader) -> Kind {
-  if not row.names.has("type") or grant_kind(cell(row, "type")) is :exclusive {
+  if not row.names.has("type") {
+    check_no_type_is_ignored(row)
+    return :owned_exclusively
+  }
+
+  if grant_kind(cell(row, "type")) is :exclusive {
     :owned_exclusively
   } else {
     :owned_nonexclusively
   }
 }
 
+// A row with no type is exclusive, so a misspelled heading could offer what we don't have.
+fn check_no_type_is_ignored(row: csv.Reader) {
+  for at, value in row.row {
+    // Its first letter rules out most notes, which would be slow to make keys of.
+    word = unicode.trim(value)
+    if word.get(0) is not some('n' | 'N') or clause_columns.has(row.names[at]) { continue }
+    if parse_type(word) is some(:nonexclusive) {
+      message = "\"{word}\" in column {at + 1} would be ignored, so head the column \"type\""
+      fail Mistake { message }
+    }
+  }
+}
+
 fn grant_kind(word: Str) -> Kind {
+  parse_type(word)
+    else fail Mistake { message: "the type \"{word}\" isn't exclusive or nonexclusive" }
+}
+
+fn parse_type(word: Str) -> Kind? {
   match names.key(word) {
     "exclusive" => :exclusive
     "nonexclusive" | "non-exclusive" => :nonexclusive
-    else => fail Mistake { message: "the type \"{word}\" isn't exclusive or nonexclusive" }
+    else => none
   }
 }
 
