@@ -101,3 +101,19 @@ test "blank columns are ignored, and so is a type beside the type column" with s
     CommandResult { stdout },
   )
 }
+
+test "a file's only row stops the report if it ran into the header" with scenarios {
+  scope = "Night Ferry,France,French,all"
+  dates_first = "start,end,contract,title,territories,languages,media,buyer,type,notes"
+  changed: (Str, Text) = each(
+    ("holdbacks.csv", "{columns},notesH-2,{scope},2030-01-01,2030-12-31,\n"),
+    ("holdbacks.csv", "{columns},\"notes\nH-2\",{scope},2030-01-01,2030-12-31,\n"),
+    ("grants.csv", "{dates_first}2030-01-01,perpetual,G-1,{scope},Kino,exclusive,signed\n"),
+  )
+  (file, text) = changed
+  expect_answer(
+    "France",
+    [(file, text)],
+    refusal("{file}:1: a heading has the date 2030-01-01, so a row may have run into the header"),
+  )
+}
