@@ -127,8 +127,8 @@ table sample_lines(file: File) -> (Text, Text) {
   :grants              => ("{header},buyer,type", "G,A,BE,all,all,2027-01-01,perpetual,K,exclusive")
 }
 
-// Returns where the mistakes are, in a catalog that has this text for one of its files.
-fn mistakes_with(file: File, text: Str) -> List<Text> {
+// The other files have no contracts and no groups.
+fn with_file(file: File, text: Str) -> Sources {
   var sources = Sources {
     ..with_grant(""),
     groups: "group,members",
@@ -144,7 +144,12 @@ fn mistakes_with(file: File, text: Str) -> List<Text> {
     :holdbacks => sources.holdbacks = text
   }
 
-  _ = parse(sources) catch e {
+  sources
+}
+
+// Returns the file and line of each.
+fn mistakes_with(file: File, text: Str) -> List<Text> {
+  _ = parse(with_file(file, text)) catch e {
     return e.messages.map(message => "{message.cut_text(": ").0}")
   }
 
@@ -197,4 +202,50 @@ test "whatever would be nonexclusive as a type is never ignored, unless there's 
 test "a contract may be named like a type" {
   row = "Nonexclusive,A,BE,all,all,2027-01-01,perpetual"
   expect mistakes_with(:owned, "{header.upper_ascii()}\n{row}").is_empty()
+}
+
+test "with no line break or with any two stray quotes, a file's only contract counts or is refused" {
+  file = each(File.owned, :grants, :holdbacks)
+  (more_headings, more_cells) = if file is :grants {
+    (",buyer,type", ",K,exclusive")
+  } else {
+    ("", "")
+  }
+
+  dates = each("2027-01-01,2027-12-31", "2027-01-01,perpetual", "2027-02-30,perpetual")
+  (notes, note) = each(("", ""), (",", ","), (",notes", ","), (",notes,by", ",signed,Ann"))
+
+  // No two cells are alike, or as headings they'd be refused for that.
+  row = "New,A,BE,Dutch,TV,{dates}{more_cells}{note}"
+  text = "{header}{more_headings}{notes}{each("", "\n", "\r\n")}{row}"
+  expect counts_or_is_refused(file, text)
+  for first in 0..=text.size {
+    for second in first..=text.size {
+      damaged = "{text[..first]}\"{text[first..second]}\"{text[second..]}"
+      expect counts_or_is_refused(file, damaged)
+    }
+  }
+}
+
+fn counts_or_is_refused(file: File, text: Str) -> Bool {
+  catalog = parse(with_file(file, text)) catch sheet.Refused(_) { return true }
+  catalog.clauses_by_title[0].size == 1
+}
+
+test "a heading may have anything but a date, and even that in names.csv and groups.csv" {
+  file = each(File.all)
+  (heading, has_date) = each(
+    ("2030-01-01", true),
+    ("as of 2030-01-01?", true),
+    ("é12030-01-012", true),
+    ("notes for 2027", false),
+    ("2030-01", false),
+    ("2027-2030", false),
+    ("2030-01-1", false),
+    ("2030/01/01", false),
+    ("YYYY-MM-DD", false),
+  )
+  text = "{sample_lines(file).0},{heading}{each("", "\n")}"
+  is_mistake = has_date and file is :owned | :grants | :holdbacks
+  expect mistakes_with(file, text) == if is_mistake { [file.place(1)] } else { [] }
 }
