@@ -16,8 +16,8 @@
    group, even for a day. It's still offered nonexclusively, unless something blocks it.
 9. A title has no conflict if, and only if, its contracts can all be honored. A grant gives way to
    its own contract's holdback.
-10. Every row with anything in it counts, or stops the report, apart from the limit on stray quotes
-    in README.md.
+10. Every row with anything in it counts, or stops the report, apart from the limits in README.md on
+    stray quotes and on rows that run into the header.
 11. A title gets `YES` if, and only if, adding the deal to the grants under a new contract name would
     bring no conflict that names it. Without `--buyer`, its buyer is new too.
 12. Every counteroffer gets `YES` when I ask for it, and there's none with more countries, a longer
@@ -26,6 +26,9 @@
     in the way.
 14. Every window that's shown with `--min-days` has the same dates, status and reasons as without it.
 15. `--min-days N` never leaves out a window of N days or more, and `--min-days 1` changes nothing.
+16. Each of these stops the report, whichever titles I ask about: text under a blank heading, an
+    ignored `nonexclusive` in an owned.csv with no type column, and a date in a heading of a file of
+    contracts.
 
 Rules 1, 2 and 7 have one exception: with `--buyer`, that buyer's own grants aren't in a deal's way.
 Holdbacks still are, even in that buyer's contracts.
@@ -54,6 +57,7 @@ Holdbacks still are, even in that buyer's contracts.
   empty cells is skipped.
 - Every row needs as many cells as the header, even if they're empty. No two columns may have the
   same name, even if they're ignored. A blank heading is no name.
+- A date in a heading is known by its form, so `2030-02-30` is refused there too.
 - A line break in a cell counts as a space, so it doesn't separate the names of a list.
 - A file that's a link to somewhere outside the folder is refused.
 - A cell or a heading with a line break is refused if it has as many commas as a row needs: one in

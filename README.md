@@ -125,6 +125,9 @@ are ignored.
 - A row covers every combination of its lists. A contract may have several rows.
 - In all five files, anything but blanks under a blank heading is a mistake. So a group's members go
   in one cell. Wholly blank columns are fine, however many.
+- In the three files of contracts, a heading with a date written like `2030-01-01` anywhere in it is a
+  mistake, since a row may have run into the header. A file with only a header is fine, with or
+  without a line break.
 - If owned.csv has a type column, every row needs a type. Without it, every row is exclusive. A right
   is owned exclusively on a day if any exclusive row covers it.
 - If owned.csv has no type column, an ignored cell that would mean nonexclusive in that column is a
@@ -150,6 +153,10 @@ wrong or the report couldn't be written. A closed pipe, as after `| head`, ends 
 - Cells may have line breaks, so stray quotes are found by counting commas. That can miss a row when
   both quotes fall in rows that also lack cells, or when one falls in a row that's too short to have
   all the required cells.
+- Other columns with headings are ignored, whatever they say. So members under a heading such as
+  `member 2` aren't in the group, and `shared` under `exclusivity` leaves an owned row exclusive.
+- A row that ran into the header is found only by a date written like `2030-01-01`. One with no such
+  date can be missed, and so can the only row of names.csv or groups.csv.
 - A group's window names every contract in its way, however many there are.
 
 ## What's proved, and what's tested

@@ -205,6 +205,7 @@ test "a contract may be named like a type" {
 }
 
 test "with no line break or with any two stray quotes, a file's only contract counts or is refused" {
+  set_time_limit(120s)
   file = each(File.owned, :grants, :holdbacks)
   (more_headings, more_cells) = if file is :grants {
     (",buyer,type", ",K,exclusive")

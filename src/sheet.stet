@@ -4,12 +4,12 @@ import csv
 import unicode
 import ./names { Mistake }
 
-pub table File | file_name: Str {
-  names        | "names.csv"
-  groups       | "groups.csv"
-  owned        | "owned.csv"
-  grants       | "grants.csv"
-  holdbacks    | "holdbacks.csv"
+pub table File | file_name: Str  | has_contracts: Bool {
+  names        | "names.csv"     | false
+  groups       | "groups.csv"    | false
+  owned        | "owned.csv"     | true
+  grants       | "grants.csv"    | true
+  holdbacks    | "holdbacks.csv" | true
 }
 
 // Each message begins with its file and line.
@@ -51,6 +51,13 @@ fn visit_rows(file: File, text: Str, columns: [Str], visit: fn(csv.Reader) fails
     for column in columns {
       if not row.names.has(column) {
         fail file.refuse(row.line, "the column \"{column}\" is missing")
+      }
+    }
+
+    for heading in row.names {
+      if file.has_contracts and find_date(heading) is some(date) {
+        message = "a heading has the date {date}, so a row may have run into the header"
+        fail file.refuse(row.line, message)
       }
     }
 
@@ -113,4 +120,12 @@ fn check_cells_have_headings(row: csv.Reader) {
       }
     }
   }
+}
+
+// Only the form matters, since a row whose date doesn't exist mustn't be lost either.
+fn find_date(text: Str) -> Str? {
+  form = "0000-00-00"
+  masked = text.bytes.map(byte => if byte.is_digit() { '0' } else { byte })
+  at = try masked.find_bytes(form)
+  text[at..at + form.size]
 }
