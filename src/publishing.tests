@@ -43,3 +43,101 @@ test "switching the link during a run doesn't free a right" with scenarios {
     expect not outcome.stdout.contains("YES")
   })
 }
+
+// What a copy's holdbacks.csv is.
+type Layout = plain | relative_link | link_from_above | link_through_the_folders_link
+
+fn lay_out(layout: Layout) {
+  if layout is :plain { return }
+  io.rename("a/holdbacks.csv", "a/first.csv")
+  io.rename("b/holdbacks.csv", "b/second.csv")
+
+  // These drafts are what one copy's link would find in the other copy.
+  write_file("a/second.csv", columns)
+  write_file("b/first.csv", columns)
+
+  (in_a, in_b): (Path, Path) = match layout {
+    :link_from_above => ("../a", "../b")
+    :link_through_the_folders_link => ("/here/rights", "/here/rights")
+    else => (".", ".")
+  }
+
+  link("a/holdbacks.csv", "{in_a}/first.csv")
+  link("b/holdbacks.csv", "{in_b}/second.csv")
+}
+
+// Publishes just before each of a run's file operations in turn.
+fn expect_one_copys_answer<E>(folder: Str, publish: concurrent fn() fails E) {
+  before = ask(folder)
+  operation = each(1..=120)
+  (during, published) = sim.pause_at_file_operation(
+    operation,
+    1m,
+    () => ask(folder),
+    _ => {
+      publish() catch _ { panic("couldn't publish") }
+    },
+  )
+
+  if published is none { return }
+  expect operation < 120  // So no operation was left out.
+
+  after = ask(folder)
+  expect before.stdout.contains("H-2 (holdback)") and after.stdout.contains("G-1 (exclusive")
+  expect during == before or during == after or (during.exit_code == 2 and during.stdout == "")
+}
+
+test "whenever the link is switched, the answer is one copy's or there's none" with scenarios {
+  scenarios.run(main.main, autostart: false, () => {
+    write_copies()
+    lay_out(each(Layout.all))
+    removes_old_copy = each(false, true)
+    expect_one_copys_answer("rights", () => {
+      link("rights", "b")
+      if removes_old_copy { io.remove_tree("a") }
+    })
+  })
+}
+
+test "so it is if the folder is replaced by renaming" with scenarios {
+  scenarios.run(main.main, autostart: false, () => {
+    write_copies()
+    lay_out(each(:plain, :relative_link))
+    expect_one_copys_answer("a", () => {
+      io.rename("a", "old")
+      io.rename("b", "a")
+    })
+  })
+}
+
+test "so it is if the new copy is inside the old one" with scenarios {
+  scenarios.run(main.main, autostart: false, () => {
+    write_copies()
+    lay_out(each(:plain, :relative_link))
+    io.rename("b", "a/next")
+    expect_one_copys_answer("rights", () => link("rights", "a/next"))
+  })
+}
+
+test "so it is if the link is inside the folder, and each file leads through it" with scenarios {
+  scenarios.run(main.main, autostart: false, () => {
+    write_copies()
+    link("names.csv", "rights/names.csv")
+    link("groups.csv", "rights/groups.csv")
+    link("owned.csv", "rights/owned.csv")
+    link("grants.csv", "rights/grants.csv")
+    link("holdbacks.csv", "rights/holdbacks.csv")
+    expect_one_copys_answer(".", () => link("rights", "b"))
+  })
+}
+
+test "a file that leads out of the folder is refused" with scenarios {
+  scenarios.run(main.main, autostart: false, () => {
+    write_copies()
+    io.rename("b", "a2")
+    link("a/holdbacks.csv", each<Path>("../a2/holdbacks.csv", "/here/a2/holdbacks.csv"))
+    outcome = ask()
+    expect outcome.exit_code == 2 and outcome.stdout == ""
+    expect outcome.stderr.ends_with("avails: rights/holdbacks.csv: access is denied\n")
+  })
+}
