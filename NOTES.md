@@ -29,6 +29,7 @@
 16. Each of these stops the report, whichever titles I ask about: text under a blank heading, an
     ignored `nonexclusive` in an owned.csv with no type column, and a date in a heading of a file of
     contracts.
+17. An answer never mixes the files of two folders, and nothing outside the folder is read.
 
 Rules 1, 2 and 7 have one exception: with `--buyer`, that buyer's own grants aren't in a deal's way.
 Holdbacks still are, even in that buyer's contracts.
@@ -59,7 +60,8 @@ Holdbacks still are, even in that buyer's contracts.
   same name, even if they're ignored. A blank heading is no name.
 - A date in a heading is known by its form, so `2030-02-30` is refused there too.
 - A line break in a cell counts as a space, so it doesn't separate the names of a list.
-- A file that's a link to somewhere outside the folder is refused.
+- A file that's a link to somewhere outside the folder is refused. So is a folder that I'm not
+  allowed to list.
 - A cell or a heading with a line break is refused if it has as many commas as a row needs: one in
   names.csv and groups.csv, six in owned.csv and holdbacks.csv, and eight in grants.csv. Two stray
   quotes could otherwise hide a row. A real note like that has to be put on one line.

@@ -134,6 +134,10 @@ are ignored.
   mistake: head its column `type`. A longer note that has the word in it is still ignored, and so is
   such a cell when there is a type column.
 
+To publish a new catalog, make the folder a link, and switch it from one whole copy to another. A run
+that's under way gives the answer of one of the copies, or exits with 2 and no report. Nothing outside
+the folder is read.
+
 ## Contradictions
 Lines marked `CONFLICT` under a title give the file, line and rights of each grant that overlaps
 another buyer's exclusive grant, overlaps another contract's holdback, goes beyond what's owned, or
@@ -157,6 +161,8 @@ wrong or the report couldn't be written. A closed pipe, as after `| head`, ends 
   `member 2` aren't in the group, and `shared` under `exclusivity` leaves an owned row exclusive.
 - A row that ran into the header is found only by a date written like `2030-01-01`. One with no such
   date can be missed, and so can the only row of names.csv or groups.csv.
+- Files that are edited during a run may be read half old and half new. So may files that are
+  themselves links, if they're switched back and forth between places inside the folder.
 - A group's window names every contract in its way, however many there are.
 
 ## What's proved, and what's tested

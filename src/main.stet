@@ -4,6 +4,7 @@ import cli
 import io
 import printf
 import ./catalog
+import ./folder
 import ./names
 import ./report
 import ./request { Options }
@@ -14,14 +15,17 @@ const exit_conflicts: u8 = 1
 const exit_no_report: u8 = 2
 
 // A missing file is an error, since without its contracts the report would offer too much.
-fn read_sources(folder: Path) -> catalog.Sources {
-  catalog.Sources {
-    names: io.read_text("{folder}/names.csv"),
-    groups: io.read_text("{folder}/groups.csv"),
-    owned: io.read_text("{folder}/owned.csv"),
-    grants: io.read_text("{folder}/grants.csv"),
-    holdbacks: io.read_text("{folder}/holdbacks.csv"),
-  }
+fn read_sources(path: Path) -> catalog.Sources {
+  files: [Path] = [
+    "{path}/names.csv",
+    "{path}/groups.csv",
+    "{path}/owned.csv",
+    "{path}/grants.csv",
+    "{path}/holdbacks.csv",
+  ]
+  [names, groups, owned, grants, holdbacks] =
+    take folder.read_together(path, files) else panic("each file has a text")
+  catalog.Sources { names, groups, owned, grants, holdbacks }
 }
 
 // A message may quote a file, which mustn't be able to control the terminal.
@@ -57,8 +61,12 @@ fn run(options: Options) -> u8 {
 fn main() -> u8 {
   // Nothing is reported unless every file was read, and the files and options have no mistake.
   claim before io.with_stdout(_) {
-    catalog.parse returned _ and request.resolve returned _ and io.read_text never failed
+    catalog.parse returned _ and request.resolve returned _ and folder.read_together never failed
   }
+
+  // All files come from one folder.
+  claim never uses files except [folder.read_together]
+  claim folder.read_together.calls.size <= 1
 
   claim never uses Stdout except [io.with_stdout, cli.read, cli.report]
 
