@@ -3,11 +3,12 @@
 # 50 worldwide grants. It has to take seconds, and to print what it does with one row for all.
 set -e
 
-# Takes a new folder, and how many owned rows a title has.
+# Takes a new folder, how many owned rows a title has, their start, end and type, and the grants' type.
+# YEAR stands for a year that's different in each country.
 write_catalog() (
   mkdir "$1"
   cd "$1"
-  awk -v rows="$2" 'BEGIN {
+  awk -v rows="$2" -v terms="$3" -v type="$4" 'BEGIN {
     header = "contract,title,territories,languages,media,start,end"
     print "kind,name" > "names.csv"
     print "group,members" > "groups.csv"
@@ -21,10 +22,11 @@ write_catalog() (
       print "title,T" title > "names.csv"
       for (n = 0; n < rows; n++) {
         place = rows == 1 ? "all" : "C" n
-        print "A,T" title "," place ",all,all,2020-01-01,perpetual,exclusive" > "owned.csv"
+        own = terms ~ /^YEAR/ ? (1750 + n) substr(terms, 5) : terms
+        print "A,T" title "," place ",all,all," own > "owned.csv"
       }
       for (n = 0; n < 50; n++) {
-        print "G" n ",T" title ",all,all,M" n % 8 ",2027-01-01,2027-12-31,B,nonexclusive" > "grants.csv"
+        print "G" n ",T" title ",all,all,M" n % 8 ",2027-01-01,2027-12-31,B," type > "grants.csv"
       }
     }
   }'
@@ -37,10 +39,22 @@ ask() {
   echo "exit $code" >> "$1/answer"
 }
 
-write_catalog whole 1
-write_catalog split 250
-ask whole
-ask split
-tail -n 1 split/answer
-cmp whole/answer split/answer
-grep -qx 'Can be sold: 2000 of 2000' split/answer
+# Takes the owned rows' terms, the grants' type, and the numbers of sellable titles and of conflicts.
+check() {
+  write_catalog whole 1 "$1" "$2"
+  write_catalog split 250 "$1" "$2"
+  ask whole
+  start=$(date +%s)
+  ask split
+  echo "$1 took $(( $(date +%s) - start )) s, with $(tail -n 1 split/answer)"
+
+  cmp whole/answer split/answer
+  grep -qx "Can be sold: $3 of 2000" split/answer
+  [ "$(grep -c CONFLICT split/answer)" = "$4" ]
+  rm -r whole split
+}
+
+check 2020-01-01,perpetual,exclusive nonexclusive 2000 0
+check YEAR-01-01,perpetual,exclusive nonexclusive 2000 0
+check YEAR-01-01,2027-06-30,exclusive nonexclusive 0 100000
+check YEAR-01-01,perpetual,nonexclusive exclusive 0 100000
