@@ -272,7 +272,127 @@ fn parts_lacking_exclusivity(owned: [Clause], grant: Clause, unowned: [Extent]) 
   unowned_parts(exclusive + flagged, grant)
 }
 
+// A title may have an owned row for each country, and subtracting them all from each grant is slow.
 fn unowned_parts(owned: [Clause], grant: Clause) -> List<Extent> {
+  proved require every row in owned { row.contract.kind.is_owned() }
+  claim every right: Right { is_in_any(result, right) == is_beyond(owned, grant, right) }
+
+  rest = Clause { ..grant, countries: countries_in_doubt(owned, grant) }
+  if rest.countries.is_empty() { return [] }
+  is_split_by_country = owned.any(row => {
+    row.countries.has_any(rest.countries) and not row.countries.has_all(rest.countries)
+  })
+
+  if is_split_by_country { subtract(pooled(owned, rest), rest) } else { subtract(owned, rest) }
+}
+
+// Leaves out the countries in which one row has all that's granted.
+fn countries_in_doubt(owned: [Clause], grant: Clause) -> BitSet {
+  claim every id: Id {
+    if result.has(id) { grant.countries.has(id) }
+  }
+
+  claim every right: Right {
+    if rights.covers(grant, right) { result.has(right.country) or any_covers(owned, right) }
+  }
+
+  var left = copy grant.countries
+  for row in owned {
+    if row.period.has(grant.period.first)
+        and row.period.has(grant.period.last)
+        and row.countries.has_any(left)
+        and row.languages.has_all(grant.languages)
+        and row.media.has_all(grant.media) {
+      left.remove_all(row.countries)
+    }
+  }
+
+  left
+}
+
+// Joins the rows that differ only in their countries, as far as the grant's days go.
+fn pooled(owned: [Clause], grant: Clause) -> List<Clause> {
+  claim every row in result { row.contract.kind is :owned_exclusively }
+  claim every right: Right {
+    if rights.covers(grant, right) { any_covers(result, right) == any_covers(owned, right) }
+  }
+
+  order = alike_together(owned, grant)
+  var pools = List<Clause>()
+  for done, at in order {
+    invariant every row in pools { row.contract.kind is :owned_exclusively }
+    invariant every right: Right {
+      if rights.covers(grant, right) {
+        any_covers(pools, right)
+          == any earlier in order[..done] { rights.covers(owned[earlier], right) }
+      }
+    }
+
+    add_to_pools(edit pools, owned[at], grant.period)
+  }
+
+  pools
+}
+
+// Returns the positions of the rows in the grant's countries and languages, with those that can be
+// joined together.
+fn alike_together(owned: [Clause], grant: Clause) -> List<Size> {
+  claim every at in result { at < owned.size }
+  claim every at, row in owned {
+    if row.countries.has_any(grant.countries) and row.languages.has_any(grant.languages) {
+      result.has(at)
+    }
+  }
+
+  var order = List<Size>()
+  for at, row in owned {
+    if row.countries.has_any(grant.countries) and row.languages.has_any(grant.languages) {
+      order.push(at)
+    }
+  }
+
+  order.sort_by(at => {
+    days = trimmed(owned[at].period, grant.period)
+    (days.first, days.last, owned[at].languages.key(), owned[at].media.key())
+  })
+
+  order
+}
+
+fn add_to_pools(edit pools: List<Clause>, row: Clause, days: Period) {
+  claim if (every pool in old pools { pool.contract.kind is :owned_exclusively }) {
+    every pool in pools { pool.contract.kind is :owned_exclusively }
+  }
+
+  claim every right: Right {
+    if days.has(right.day) {
+      any_covers(pools, right) == (any_covers(old pools, right) or rights.covers(row, right))
+    }
+  }
+
+  period = trimmed(row.period, days)
+  if pools.last() is some(last)
+      and last.period == period
+      and are_same(last.languages, row.languages)
+      and are_same(last.media, row.media) {
+    pools[pools.size - 1].countries.add_all(row.countries)
+  } else {
+    pools.push(Clause { ..row, contract: stand_in(), period })
+  }
+}
+
+fn are_same(a: BitSet, b: BitSet) -> Bool { a.has_all(b) and b.has_all(a) }
+
+// Has the same of these days as the period does, and at most one more on either side. A row outside
+// them isn't dropped, since its languages and media have a say in which countries share a flag.
+fn trimmed(period: Period, days: Period) -> Period {
+  Period {
+    first: period.first.clamp(days.first - 1, days.last + 1),
+    last: period.last.clamp(days.first - 1, days.last + 1),
+  }
+}
+
+fn subtract(owned: [Clause], grant: Clause) -> List<Extent> {
   claim every right: Right { is_in_any(result, right) == is_beyond(owned, grant, right) }
 
   granted_countries = grant.countries.list()

@@ -6,6 +6,10 @@ spec fn is_in_any(extents: [Extent], right: Right) -> Bool {
   any extent in extents { is_in(extent, right) }
 }
 
+spec fn any_covers(rows: [Clause], right: Right) -> Bool {
+  any row in rows { rights.covers(row, right) }
+}
+
 spec fn is_beyond(owned: [Clause], grant: Clause, right: Right) -> Bool {
   opaque
   rights.covers(grant, right) and not rights.is_owned(owned, right)
