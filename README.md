@@ -216,16 +216,17 @@ asked about:
   and days that they name. A deal has just those rights, and the type and buyer that were given.
 - `--min-days` is taken as given, is 1 if it's left out, and is never accepted with `--sell`.
 
-**Reading.** That every row of your files counts is only proved in part, as follows. Stray quotes can
-still hide a row: see Limits, and [REVIEWS.md](REVIEWS.md).
+**Reading.** That every row of your files counts is only proved in part, as follows. Stray quotes or
+a missing line break can still hide a row: see Limits.
 - None of the three files of contracts is left unread.
 - A file that's accepted was read to its end, and each row that was found in it was looked at, unless
   all of its cells are blank.
 - A grant or an owned row is taken as exclusive or nonexclusive only if its type says so. But if
-  owned.csv has no column headed `type`, as when the heading is misspelled, every row is exclusive.
+  owned.csv has no column headed `type`, every row that's accepted is exclusive.
 - A contract's row that's accepted is added to its own title, with its line and the contract,
   countries, languages, media and dates in its cells, and disturbs no other row.
 - If reading a file fails, or a row or an option is refused, no report is printed.
+- The folder is opened at most once. That all five files then come from it is only tested.
 
 **Only tested:**
 - Reading the command line, splitting files into cells and lists into names, finding a cell by its
@@ -233,6 +234,10 @@ still hide a row: see Limits, and [REVIEWS.md](REVIEWS.md).
   proofs take those as given.
 - The check for stray quotes, that a row that's looked at is either added or refused, and that an
   empty required cell is refused.
+- The checks for text under a blank heading, a type under another heading and a date in a heading, and
+  treating headings of spaces as empty ones.
+- That an answer is one copy's, and that links out of the folder are refused. Simulated runs have a
+  new copy published before each file operation in turn, and a script switches a real link nonstop.
 - Reading a row's buyer, and which file's rows are owned, granted or held back.
 - Declaring the names and groups from their files, with nested groups in the right order.
 - That good files and options are accepted, and that bad ones are refused for reasons other than a
@@ -241,7 +246,7 @@ still hide a row: see Limits, and [REVIEWS.md](REVIEWS.md).
   conflicts in order and under the right headings, writing names and dates, and the exit code.
 - That the report leaves out just the scraps for that N and their empty headings, and changes no other
   line.
-- How what a deal lacks is split into lines, and the list of titles that can be sold.
+- How what a deal or a grant lacks is split into lines, and the list of titles that can be sold.
 
 For most of those, a test reads the printed report back and compares it, right by right and day by day, with
 a separate model. Its 416 random catalogs have three titles, nested groups, perpetual ends and up to
@@ -260,3 +265,6 @@ nonexclusively. Memory goes by the largest title, which there has 2,000 grants a
 by group. Each window names every contract in its way, so twice as many grants on one title take four
 times the output, time and memory. Checking a deal against all 2,000 titles takes 1 or 2 seconds and
 40 MB. `--min-days` makes little difference to the time or the memory.
+
+With an owned row for each of the 250 countries and 50 worldwide grants on each title, a small deal
+takes about 2 seconds, or 5 if every grant has a conflict.

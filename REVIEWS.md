@@ -1,4 +1,7 @@
 # Reviews
+Each describes the program as it was then. The ticket "Four ways to a wrong YES, and a slow deal" dealt
+with the four bugs of the two reviews of 2027-01-06, and with the first question of each. The owner
+left their other questions as the program has them.
 
 ## 2027-01-06, after `--min-days`
 One bug was found. It gives a wrong answer with no warning, but needs an unlikely file.
