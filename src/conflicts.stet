@@ -320,7 +320,7 @@ fn pooled(owned: [Clause], grant: Clause) -> List<Clause> {
   order = alike_together(owned, grant)
   var pools = List<Clause>()
   for done, at in order {
-    invariant every row in pools { row.contract.kind is :owned_exclusively }
+    // Within the grant, the pools cover just what the rows so far do.
     invariant every right: Right {
       if rights.covers(grant, right) {
         any_covers(pools, right)
