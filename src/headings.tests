@@ -1,55 +1,23 @@
 // Asks the whole command for a deal, with files whose headings could hide something.
-import server/scenarios { CommandResult, run_command, write_file }
-import ./main
+import server/scenarios { CommandResult }
+import ./fixtures { Files, columns, refusal, two_titles }
 
-const columns = "contract,title,territories,languages,media,start,end"
 const owned_row = "A-1,Night Ferry,all,all,all,2027-01-01,2035-12-31"
+const names = "{two_titles}\ncountry,Luxembourg"
 
-const names = """
-  kind,name
-  title,Night Ferry
-  title,Salt Orchard
-  country,Belgium
-  country,Netherlands
-  country,Luxembourg
-  country,France
-  language,Dutch
-  language,French
-  medium,television
-  medium,streaming
-  """
-
-// Night Ferry can be sold in any country for 2030, until the `changed` files say otherwise.
-fn expect_answer(country: Str, changed: [(Str, Str)], expected: CommandResult) {
-  files: [(Str, [u8])] = [
-    ("names.csv", names),
-    ("groups.csv", "group,members\nBenelux,Belgium; Netherlands; Luxembourg\n"),
-    ("owned.csv", "{columns}\n{owned_row}\n"),
-    ("grants.csv", "{columns},buyer,type\n"),
-    ("holdbacks.csv", "{columns}\n"),
-  ]
-
+// Night Ferry can be sold in any country for 2030, until a test's files say otherwise.
+fn deal_in(country: Str) -> Text {
   scope = "--languages French --media streaming --from 2030-01-01 --to 2030-12-31"
-  scenarios.run(main.main, autostart: false, files: files, () => {
-    for (name, text) in changed { write_file(name, text) }
-    expect run_command(". --title 'Night Ferry' --sell exclusive --territories {country} {scope}")
-      == expected
-  })
-}
-
-fn refusal(message: Str) -> CommandResult {
-  CommandResult { exit_code: 2, stderr: "avails: {message}\n" }
+  "--title 'Night Ferry' --sell exclusive --territories {country} {scope}"
 }
 
 const benelux_held_back = "{columns}\nH-2,Night Ferry,Benelux,all,all,2030-01-01,2030-12-31\n"
 
 test "members that were typed across columns stop the report" with scenarios {
   groups = "group,members,,\nBenelux,Belgium,Netherlands,Luxembourg\n"
-  expect_answer(
-    "Netherlands",
-    [("groups.csv", groups), ("holdbacks.csv", benelux_held_back)],
-    refusal(`groups.csv:2: "Netherlands" is in column 3, which has no heading`),
-  )
+  files = Files { names, groups, holdbacks: benelux_held_back }
+  expect files.run(deal_in("Netherlands"))
+    == refusal(`groups.csv:2: "Netherlands" is in column 3, which has no heading`)
 }
 
 const yes = CommandResult {
@@ -63,7 +31,7 @@ fn lost_type(line: Size, word: Str) -> CommandResult {
 test "a type under another heading stops the report" with scenarios {
   heading = each("exclusivity", "types", "Type:", "")
   owned = "{columns},{heading}\n{owned_row},nonexclusive\n"
-  expect_answer("France", [("owned.csv", owned)], lost_type(2, "nonexclusive"))
+  expect Files { owned }.run(deal_in("France")) == lost_type(2, "nonexclusive")
 }
 
 test "another title's type under another heading stops the report" with scenarios {
@@ -72,13 +40,13 @@ test "another title's type under another heading stops the report" with scenario
     {owned_row},exclusive
     A-2,Salt Orchard,all,all,all,2027-01-01,perpetual, Non-Exclusive\u{20}
     """
-  expect_answer("France", [("owned.csv", owned)], lost_type(3, "Non-Exclusive"))
+  expect Files { owned }.run(deal_in("France")) == lost_type(3, "Non-Exclusive")
 }
 
 test "a note that mentions a type is ignored, and a heading may have a year" with scenarios {
   owned = "{columns},notes\n{owned_row},was nonexclusive until 2026-12-31\n"
   holdbacks = "{columns},notes for 2027"
-  expect_answer("France", [("owned.csv", owned), ("holdbacks.csv", holdbacks)], yes)
+  expect Files { owned, holdbacks }.run(deal_in("France")) == yes
 }
 
 test "blank columns are ignored, and so is a type beside the type column" with scenarios {
@@ -95,25 +63,20 @@ test "blank columns are ignored, and so is a type beside the type column" with s
     Can be sold: 0 of 1
 
     """
-  expect_answer(
-    "Netherlands",
-    [("groups.csv", groups), ("owned.csv", owned), ("holdbacks.csv", benelux_held_back)],
-    CommandResult { stdout },
-  )
+  files = Files { names, groups, owned, holdbacks: benelux_held_back }
+  expect files.run(deal_in("Netherlands")) == CommandResult { stdout }
 }
 
 test "a file's only row stops the report if it ran into the header" with scenarios {
   scope = "Night Ferry,France,French,all"
   dates_first = "start,end,contract,title,territories,languages,media,buyer,type,notes"
-  changed: (Str, Text) = each(
-    ("holdbacks.csv", "{columns},notesH-2,{scope},2030-01-01,2030-12-31,\n"),
-    ("holdbacks.csv", "{columns},\"notes\nH-2\",{scope},2030-01-01,2030-12-31,\n"),
-    ("grants.csv", "{dates_first}2030-01-01,perpetual,G-1,{scope},Kino,exclusive,signed\n"),
+  year = "2030-01-01,2030-12-31"
+  grants = "{dates_first}2030-01-01,perpetual,G-1,{scope},Kino,exclusive,signed\n"
+  (file, files) = each(
+    ("holdbacks.csv", Files { holdbacks: "{columns},notesH-2,{scope},{year},\n" }),
+    ("holdbacks.csv", Files { holdbacks: "{columns},\"notes\nH-2\",{scope},{year},\n" }),
+    ("grants.csv", Files { grants }),
   )
-  (file, text) = changed
-  expect_answer(
-    "France",
-    [(file, text)],
-    refusal("{file}:1: a heading has the date 2030-01-01, so a row may have run into the header"),
-  )
+  message = "{file}:1: a heading has the date 2030-01-01, so a row may have run into the header"
+  expect files.run(deal_in("France")) == refusal(message)
 }

@@ -1,5 +1,6 @@
-// Runs the whole command on a simulated machine, with the files in example/.
+// Runs the whole command on a simulated machine, with the files in example/ or with smaller ones.
 import server/scenarios { CommandResult, read_file, run_command, write_file }
+import ./fixtures { Files, columns, grant_columns, refusal }
 
 const example: [(Str, [u8])] = embed "../example/"
 
@@ -41,8 +42,7 @@ test "the report has every title, and leaves out what isn't owned" with scenario
 test "a missing or empty file stops the report" with scenarios {
   file = each(sheet.File.all).file_name
   with_example(() => {
-    expect run_command(".")
-      == CommandResult { exit_code: 2, stderr: "avails: ./{file}: no such file or folder\n" }
+    expect run_command(".") == refusal("./{file}: no such file or folder")
     write_file(file, "")
     outcome = run_command(".")
     expect outcome.exit_code == 2 and outcome.stdout == ""
@@ -69,8 +69,8 @@ test "a country that seems to be added back after except stops the report" with 
       "holdbacks.csv",
       "H-2,Night Ferry,all except Europe; France,all,all,2030-01-01,2030-12-31",
     )
-    stderr = "avails: holdbacks.csv:3: \"France\" comes after \"except\", but takes nothing away\n"
-    expect run_command(".") == CommandResult { exit_code: 2, stderr }
+    message = "holdbacks.csv:3: \"France\" comes after \"except\", but takes nothing away"
+    expect run_command(".") == refusal(message)
   })
 }
 
@@ -79,31 +79,30 @@ test "two stray quotes in a column of notes can't hide a holdback" with scenario
     write_file(
       "holdbacks.csv",
       """
-        contract,title,territories,languages,media,start,end,note
+        {columns},note
         H-1,Night Ferry,Belgium,all,all,2027-01-01,2027-06-30,see letter
         H-2,Night Ferry,DACH,all,all,2027-01-01,2027-06-30,"
         H-3,Night Ferry,France,all,all,2027-01-01,2027-06-30,"
 
         """,
     )
-    stderr = "avails: holdbacks.csv:3: a quoted cell takes in what looks like a later row\n"
-    expect run_command(".") == CommandResult { exit_code: 2, stderr }
+    message = "holdbacks.csv:3: a quoted cell takes in what looks like a later row"
+    expect run_command(".") == refusal(message)
   })
 }
 
 test "stray quotes can't hide a holdback behind a note with a comma, or in the header"
     with scenarios {
-  header = "contract,title,territories,languages,media,start,end"
   first = "H-1,Night Ferry,DACH,all,all,2027-01-01,2027-06-30"
   second = "H-2,Night Ferry,France,all,all,2027-01-01,2027-06-30"
   (line, text) = each(
-    (2, "{header},note\n{first},\"see letter, page 2\n{second},\"\n"),
-    (1, "{header},\"note\n{first},see letter\n{second},\"\n"),
+    (2, "{columns},note\n{first},\"see letter, page 2\n{second},\"\n"),
+    (1, "{columns},\"note\n{first},see letter\n{second},\"\n"),
   )
   with_example(() => {
     write_file("holdbacks.csv", text)
-    stderr = "avails: holdbacks.csv:{line}: a quoted cell takes in what looks like a later row\n"
-    expect run_command(".") == CommandResult { exit_code: 2, stderr }
+    message = "holdbacks.csv:{line}: a quoted cell takes in what looks like a later row"
+    expect run_command(".") == refusal(message)
   })
 }
 
@@ -114,8 +113,8 @@ test "stray quotes can't hide a country, so that a group of all countries looks 
     write_file("names.csv", listed.replace("\n", ",\n") + "medium,airline,\"\ncountry,Japan,\"\n")
     add_row("groups.csv", "World,all")
     add_row("owned.csv", "A-3,Night Ferry,Canada,all,all,2027-01-01,2033-12-31")
-    stderr = "avails: names.csv:18: a quoted cell takes in what looks like a later row\n"
-    expect run_command(". --by group") == CommandResult { exit_code: 2, stderr }
+    message = "names.csv:18: a quoted cell takes in what looks like a later row"
+    expect run_command(". --by group") == refusal(message)
   })
 }
 
@@ -227,20 +226,17 @@ test "contradictory contracts are flagged, and still block" with scenarios {
   })
 }
 
-const columns = "contract,title,territories,languages,media,start,end"
-
-// Runs the command on one title in two countries. Only `owned` needs a header.
-fn run_on(options: Str, owned: Str, grants: Str = "", holdbacks: Str = "") -> CommandResult {
-  countries = "country,Belgium\ncountry,Netherlands\n"
-  write_file(
-    "names.csv",
-    "kind,name\ntitle,Night Ferry\n{countries}language,French\nmedium,streaming\n",
-  )
-  write_file("groups.csv", "group,members\nLowlands,Belgium; Netherlands\n")
-  write_file("owned.csv", owned)
-  write_file("grants.csv", "{columns},buyer,type\n{grants}")
-  write_file("holdbacks.csv", "{columns}\n{holdbacks}")
-  run_command(". {options}")
+// One title in two countries, which is owned in just one of them unless a test says otherwise.
+const one_title = Files {
+  names: """
+    kind,name
+    title,Night Ferry
+    country,Belgium
+    country,Netherlands
+    language,French
+    medium,streaming
+    """,
+  owned: "{columns}\nA-1,Night Ferry,Belgium,French,streaming,2027-01-01,2030-12-31",
 }
 
 test "a right that's owned only nonexclusively is offered only nonexclusively" with scenarios {
@@ -249,8 +245,11 @@ test "a right that's owned only nonexclusively is offered only nonexclusively" w
     A-1,Night Ferry,Belgium,French,streaming,2027-01-01,2030-12-31,nonexclusive
     A-2,Night Ferry,Belgium,French,streaming,2029-01-01,2031-12-31,Exclusive
     """
-  grants = "G-1,Night Ferry,Belgium,French,streaming,2028-07-01,2029-06-30,Kino,nonexclusive"
-  holdbacks = "H-1,Night Ferry,Belgium,French,streaming,2027-01-01,2027-03-31"
+  grants = """
+    {grant_columns}
+    G-1,Night Ferry,Belgium,French,streaming,2028-07-01,2029-06-30,Kino,nonexclusive
+    """
+  holdbacks = "{columns}\nH-1,Night Ferry,Belgium,French,streaming,2027-01-01,2027-03-31"
   stdout = """
     == Night Ferry ==
 
@@ -263,9 +262,7 @@ test "a right that's owned only nonexclusively is offered only nonexclusively" w
           2029-07-01 to 2031-12-31  available
 
     """
-  with_example(() => {
-    expect run_on("", owned, grants, holdbacks) == CommandResult { stdout }
-  })
+  expect Files { ..one_title, owned, grants, holdbacks }.run() == CommandResult { stdout }
 }
 
 test "an empty or unknown type in owned.csv stops the report" with scenarios {
@@ -275,10 +272,8 @@ test "an empty or unknown type in owned.csv stops the report" with scenarios {
     A-1,Night Ferry,Belgium,French,streaming,2027-01-01,2030-12-31,exclusive
     A-2,Night Ferry,Netherlands,French,streaming,2027-01-01,2030-12-31,{word}
     """
-  stderr = "avails: owned.csv:3: the type \"{word}\" isn't exclusive or nonexclusive\n"
-  with_example(() => {
-    expect run_on("", owned) == CommandResult { exit_code: 2, stderr }
-  })
+  message = "owned.csv:3: the type \"{word}\" isn't exclusive or nonexclusive"
+  expect Files { ..one_title, owned }.run() == refusal(message)
 }
 
 test "an exclusive grant of a right that's owned only nonexclusively is flagged" with scenarios {
@@ -287,7 +282,10 @@ test "an exclusive grant of a right that's owned only nonexclusively is flagged"
     A-1,Night Ferry,Belgium,French,streaming,2027-01-01,2028-12-31,exclusive
     A-2,Night Ferry,Netherlands,French,streaming,2027-01-01,2029-12-31,non-exclusive
     """
-  grants = "G-1,Night Ferry,Lowlands,French,streaming,2028-01-01,2028-06-30,Kino,exclusive"
+  grants = """
+    {grant_columns}
+    G-1,Night Ferry,Lowlands,French,streaming,2028-01-01,2028-06-30,Kino,exclusive
+    """
   stdout = """
     == Night Ferry ==
 
@@ -303,16 +301,16 @@ test "an exclusive grant of a right that's owned only nonexclusively is flagged"
 
     """
   stderr = "avails: the contracts have 1 contradiction, marked CONFLICT in the report\n"
-  with_example(() => {
-    expect run_on("--by group", owned, grants) == CommandResult { exit_code: 1, stdout, stderr }
-  })
+  expect Files { ..one_title, owned, grants }.run("--by group")
+    == CommandResult { exit_code: 1, stdout, stderr }
 }
 
-const owned_in_belgium = "{columns}\nA-1,Night Ferry,Belgium,French,streaming,2027-01-01,2030-12-31"
-
 test "a contract's own holdback is no conflict, and both are named" with scenarios {
-  grants = "G-1,Night Ferry,Belgium,French,streaming,2027-01-01,2028-12-31,Kino,exclusive"
-  holdbacks = "G-1,Night Ferry,Belgium,French,streaming,2027-01-01,2027-06-30"
+  grants = """
+    {grant_columns}
+    G-1,Night Ferry,Belgium,French,streaming,2027-01-01,2028-12-31,Kino,exclusive
+    """
+  holdbacks = "{columns}\nG-1,Night Ferry,Belgium,French,streaming,2027-01-01,2027-06-30"
   stdout = """
     == Night Ferry ==
 
@@ -323,17 +321,16 @@ test "a contract's own holdback is no conflict, and both are named" with scenari
           2029-01-01 to 2030-12-31  available
 
     """
-  with_example(() => {
-    expect run_on("", owned_in_belgium, grants, holdbacks) == CommandResult { stdout }
-  })
+  expect Files { ..one_title, grants, holdbacks }.run() == CommandResult { stdout }
 }
 
 test "a holdback contradicts another contract's grant, even to the same buyer" with scenarios {
   grants = """
+    {grant_columns}
     G-1,Night Ferry,Belgium,French,streaming,2027-01-01,2028-12-31,Kino,nonexclusive
     G-2,Night Ferry,Belgium,French,streaming,2027-06-30,2028-12-31,Kino,nonexclusive
     """
-  holdbacks = "g-1,Night Ferry,Belgium,French,streaming,2027-01-01,2027-06-30"
+  holdbacks = "{columns}\ng-1,Night Ferry,Belgium,French,streaming,2027-01-01,2027-06-30"
   stdout = """
     == Night Ferry ==
 
@@ -347,14 +344,13 @@ test "a holdback contradicts another contract's grant, even to the same buyer" w
 
     """
   stderr = "avails: the contracts have 1 contradiction, marked CONFLICT in the report\n"
-  with_example(() => {
-    expect run_on("--from 2027-07-01", owned_in_belgium, grants, holdbacks)
-      == CommandResult { exit_code: 1, stdout, stderr }
-  })
+  expect Files { ..one_title, grants, holdbacks }.run("--from 2027-07-01")
+    == CommandResult { exit_code: 1, stdout, stderr }
 }
 
 test "a holdback below a spacer row still blocks" with scenarios {
   holdbacks = """
+    {columns}
     H-1,Night Ferry,Belgium,French,streaming,2027-01-01,2027-06-30
     ,,,,,,
     H-2,Night Ferry,Belgium,French,streaming,2030-01-01,2030-12-31
@@ -369,27 +365,22 @@ test "a holdback below a spacer row still blocks" with scenarios {
           2030-01-01 to 2030-12-31  blocked            H-2 (holdback)
 
     """
-  with_example(() => {
-    expect run_on("", owned_in_belgium, "", holdbacks) == CommandResult { stdout }
-  })
+  expect Files { ..one_title, holdbacks }.run() == CommandResult { stdout }
 }
 
 test "a row whose title or contract was merged into the one above stops the report" with scenarios {
   (cells, column) = each(("H-2,", "title"), (",Night Ferry", "contract"))
   holdbacks = """
+    {columns}
     H-1,Night Ferry,Belgium,French,streaming,2027-01-01,2027-06-30
     {cells},Belgium,French,streaming,2030-01-01,2030-12-31
     """
-  stderr = "avails: holdbacks.csv:3: the cell for \"{column}\" is empty\n"
-  with_example(() => {
-    expect run_on("", owned_in_belgium, "", holdbacks) == CommandResult { exit_code: 2, stderr }
-  })
+  message = "holdbacks.csv:3: the cell for \"{column}\" is empty"
+  expect Files { ..one_title, holdbacks }.run() == refusal(message)
 }
 
 test "a grant with an empty type stops the report" with scenarios {
-  grants = "G-1,Night Ferry,Belgium,French,streaming,2027-01-01,2028-12-31,Kino,"
-  stderr = "avails: grants.csv:2: the type \"\" isn't exclusive or nonexclusive\n"
-  with_example(() => {
-    expect run_on("", owned_in_belgium, grants) == CommandResult { exit_code: 2, stderr }
-  })
+  grants = "{grant_columns}\nG-1,Night Ferry,Belgium,French,streaming,2027-01-01,2028-12-31,Kino,"
+  message = "grants.csv:2: the type \"\" isn't exclusive or nonexclusive"
+  expect Files { ..one_title, grants }.run() == refusal(message)
 }

@@ -1,47 +1,10 @@
 // Runs the whole command with --min-days, on a simulated machine.
-import server/scenarios { CommandResult, run_command }
-import ./main
-
-const columns = "contract,title,territories,languages,media,start,end"
-
-const names = """
-  kind,name
-  title,Night Ferry
-  title,Salt Orchard
-  country,Belgium
-  country,Netherlands
-  country,France
-  language,Dutch
-  language,French
-  medium,television
-  medium,streaming
-  """
-
-const owned_outright = "{columns}\nA-1,Night Ferry,all,all,all,2027-01-01,2035-12-31"
-
-// `grants` and `holdbacks` need no header.
-fn expect_report(
-  options: Str,
-  expected: CommandResult,
-  owned: Str = owned_outright,
-  grants: Str = "",
-  holdbacks: Str = "",
-) {
-  files: [(Str, [u8])] = [
-    ("names.csv", names),
-    ("groups.csv", "group,members\nLowlands,Belgium; Netherlands\n"),
-    ("owned.csv", owned),
-    ("grants.csv", "{columns},buyer,type\n{grants}"),
-    ("holdbacks.csv", "{columns}\n{holdbacks}"),
-  ]
-
-  scenarios.run(main.main, autostart: false, files: files, () => {
-    expect run_command(". {options}") == expected
-  })
-}
+import server/scenarios { CommandResult }
+import ./fixtures { Files, columns, grant_columns, refusal }
 
 test "a gap between two sales is left out" with scenarios {
   grants = """
+    {grant_columns}
     G-1,Night Ferry,all,all,all,2027-01-01,2028-06-30,Kino,exclusive
     G-2,Night Ferry,all,all,all,2028-07-15,2030-12-31,Alpen TV,exclusive
     """
@@ -56,7 +19,7 @@ test "a gap between two sales is left out" with scenarios {
 
     """
   options = "--title 'Night Ferry' --min-days 90"
-  expect_report(options, CommandResult { stdout }, grants: grants)
+  expect Files { grants }.run(options) == CommandResult { stdout }
 }
 
 test "both ends of a window count, and so does a leap day" with scenarios {
@@ -64,7 +27,7 @@ test "both ends of a window count, and so does a leap day" with scenarios {
     {columns}
     A-1,Night Ferry,all,all,all,2028-02-01,2029-02-28
     """
-  grants = "G-1,Night Ferry,all,all,all,2028-03-01,2029-01-31,Kino,exclusive"
+  grants = "{grant_columns}\nG-1,Night Ferry,all,all,all,2028-03-01,2029-01-31,Kino,exclusive"
   stdout = """
     == Night Ferry ==
 
@@ -75,7 +38,7 @@ test "both ends of a window count, and so does a leap day" with scenarios {
 
     """
   options = "--title 'Night Ferry' --min-days 29"
-  expect_report(options, CommandResult { stdout }, owned: owned, grants: grants)
+  expect Files { owned, grants }.run(options) == CommandResult { stdout }
 }
 
 test "a perpetual window stays, and so does a blocked day" with scenarios {
@@ -83,7 +46,7 @@ test "a perpetual window stays, and so does a blocked day" with scenarios {
     {columns},type
     A-1,Night Ferry,all,all,all,2027-01-01,perpetual,nonexclusive
     """
-  holdbacks = "H-1,Night Ferry,all,all,all,2027-03-01,2027-03-01"
+  holdbacks = "{columns}\nH-1,Night Ferry,all,all,all,2027-03-01,2027-03-01"
   stdout = """
     == Night Ferry ==
 
@@ -94,7 +57,7 @@ test "a perpetual window stays, and so does a blocked day" with scenarios {
 
     """
   options = "--title 'Night Ferry' --min-days 100000"
-  expect_report(options, CommandResult { stdout }, owned: owned, holdbacks: holdbacks)
+  expect Files { owned, holdbacks }.run(options) == CommandResult { stdout }
 }
 
 test "a heading or a title with no window left goes, and conflicts stay" with scenarios {
@@ -105,7 +68,10 @@ test "a heading or a title with no window left goes, and conflicts stay" with sc
     A-1,Night Ferry,France,French,all,2027-05-01,2027-05-14
     A-2,Salt Orchard,Lowlands,all,all,2027-01-01,2027-01-31
     """
-  grants = "G-1,Salt Orchard,France,French,streaming,2027-01-01,2027-01-10,Kino,exclusive"
+  grants = """
+    {grant_columns}
+    G-1,Salt Orchard,France,French,streaming,2027-01-01,2027-01-10,Kino,exclusive
+    """
   stdout = """
     == Night Ferry ==
 
@@ -123,16 +89,11 @@ test "a heading or a title with no window left goes, and conflicts stay" with sc
     """
   stderr = "avails: the contracts have 1 contradiction, marked CONFLICT in the report\n"
   options = "--min-days 60"
-  expect_report(
-    options,
-    CommandResult { exit_code: 1, stdout, stderr },
-    owned: owned,
-    grants: grants,
-  )
+  expect Files { owned, grants }.run(options) == CommandResult { exit_code: 1, stdout, stderr }
 }
 
 test "days before --from don't count" with scenarios {
-  grants = "G-1,Night Ferry,all,all,all,2028-01-01,2030-12-31,Kino,exclusive"
+  grants = "{grant_columns}\nG-1,Night Ferry,all,all,all,2028-01-01,2030-12-31,Kino,exclusive"
   stdout = """
     == Night Ferry ==
 
@@ -143,12 +104,12 @@ test "days before --from don't count" with scenarios {
 
     """
   options = "--title 'Night Ferry' --from 2027-12-01 --min-days 90"
-  expect_report(options, CommandResult { stdout }, grants: grants)
+  expect Files { grants }.run(options) == CommandResult { stdout }
 }
 
 test "a group's scraps are left out, and what's in part only stays" with scenarios {
-  grants = "G-1,Night Ferry,Lowlands,all,all,2027-02-01,2028-12-31,Kino,exclusive"
-  holdbacks = "H-1,Night Ferry,Belgium,all,all,2029-01-01,2029-01-10"
+  grants = "{grant_columns}\nG-1,Night Ferry,Lowlands,all,all,2027-02-01,2028-12-31,Kino,exclusive"
+  holdbacks = "{columns}\nH-1,Night Ferry,Belgium,all,all,2029-01-01,2029-01-10"
   stdout = """
     == Night Ferry ==
 
@@ -160,14 +121,14 @@ test "a group's scraps are left out, and what's in part only stays" with scenari
 
     """
   options = "--title 'Night Ferry' --by group --min-days 90"
-  expect_report(options, CommandResult { stdout }, grants: grants, holdbacks: holdbacks)
+  expect Files { grants, holdbacks }.run(options) == CommandResult { stdout }
 }
 
 test "days after --to don't count, even of a perpetual right" with scenarios {
   owned = "{columns}\nA-1,Night Ferry,all,all,all,2027-01-01,perpetual"
   stdout = "== Night Ferry ==\n\n  No owned rights to show.\n"
   options = "--title 'Night Ferry' --to 2027-01-31 --min-days 32"
-  expect_report(options, CommandResult { stdout }, owned: owned)
+  expect Files { owned }.run(options) == CommandResult { stdout }
 }
 
 test "headings that differ only in their scraps stay apart" with scenarios {
@@ -190,14 +151,14 @@ test "headings that differ only in their scraps stay apart" with scenarios {
           2028-01-01 to 2028-12-31  available
 
     """
-  expect_report("--title 'Night Ferry' --min-days 90", CommandResult { stdout }, owned: owned)
+  expect Files { owned }.run("--title 'Night Ferry' --min-days 90") == CommandResult { stdout }
 }
 
 test "short windows stay if a long enough license can be sold across them" with scenarios {
-  grants = "G-1,Night Ferry,all,all,all,2027-03-02,2028-12-31,Kino,nonexclusive"
+  grants = "{grant_columns}\nG-1,Night Ferry,all,all,all,2027-03-02,2028-12-31,Kino,nonexclusive"
   scope = "--title 'Night Ferry' --from 2027-01-01 --to 2027-04-30"
   answer = "== Night Ferry ==\n\n  YES\n\nCan be sold: 1 of 1\n  Night Ferry\n"
-  expect_report("{scope} --sell nonexclusive", CommandResult { stdout: answer }, grants: grants)
+  expect Files { grants }.run("{scope} --sell nonexclusive") == CommandResult { stdout: answer }
 
   stdout = """
     == Night Ferry ==
@@ -208,10 +169,10 @@ test "short windows stay if a long enough license can be sold across them" with 
           2027-03-02 to 2027-04-30  nonexclusive only  G-1 (nonexclusive to Kino)
 
     """
-  expect_report("{scope} --min-days 120", CommandResult { stdout }, grants: grants)
+  expect Files { grants }.run("{scope} --min-days 120") == CommandResult { stdout }
 
   nothing = "== Night Ferry ==\n\n  No owned rights to show.\n"
-  expect_report("{scope} --min-days 121", CommandResult { stdout: nothing }, grants: grants)
+  expect Files { grants }.run("{scope} --min-days 121") == CommandResult { stdout: nothing }
 }
 
 test "--min-days has to be a whole number from 1 to 100000" with scenarios {
@@ -223,12 +184,12 @@ test "--min-days has to be a whole number from 1 to 100000" with scenarios {
     ("1.5", "has to be an integer"),
     ("''", "has to be an integer"),
   )
-  stderr = "avails: --min-days {complaint} (see --help)\n"
-  expect_report("--title 'Night Ferry' --min-days {days}", CommandResult { exit_code: 2, stderr })
+  expect Files {}.run("--title 'Night Ferry' --min-days {days}")
+    == refusal("--min-days {complaint} (see --help)")
 }
 
 test "--min-days can't be used with --sell, whatever else is wrong with the deal" with scenarios {
   options = each("--from 2031-01-01 --to 2031-12-31 --min-days 90", "--min-days 1")
-  stderr = "avails: --sell can't be used with --min-days, since a deal has its own dates\n"
-  expect_report("--sell exclusive {options}", CommandResult { exit_code: 2, stderr })
+  expect Files {}.run("--sell exclusive {options}")
+    == refusal("--sell can't be used with --min-days, since a deal has its own dates")
 }

@@ -3,9 +3,8 @@ import file_details
 import io
 import sim
 import server/scenarios { CommandResult, run_command, write_file }
+import ./fixtures { columns, grant_columns }
 import ./main
-
-const columns = "contract,title,territories,languages,media,start,end"
 
 // The copy a/ holds back France for 2030, and b/ grants it instead. The link `rights` leads to a/.
 fn write_copies() {
@@ -18,7 +17,7 @@ fn write_copies() {
     write_file("{folder}/names.csv", names)
     write_file("{folder}/groups.csv", "group,members\n")
     write_file("{folder}/owned.csv", "{columns}\nA-1,{france}")
-    write_file("{folder}/grants.csv", "{columns},buyer,type\n{grant}")
+    write_file("{folder}/grants.csv", "{grant_columns}\n{grant}")
     write_file("{folder}/holdbacks.csv", "{columns}\n{holdback}")
   }
 

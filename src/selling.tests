@@ -1,21 +1,6 @@
 // Checks deals with the whole command, on a simulated machine.
-import server/scenarios { CommandResult, run_command }
-import ./main
-
-const columns = "contract,title,territories,languages,media,start,end"
-
-const two_titles = """
-  kind,name
-  title,Night Ferry
-  title,Salt Orchard
-  country,Belgium
-  country,Netherlands
-  country,France
-  language,Dutch
-  language,French
-  medium,television
-  medium,streaming
-  """
+import server/scenarios { CommandResult }
+import ./fixtures { Files, columns, grant_columns, refusal, two_titles }
 
 const owned_outright = """
   {columns}
@@ -30,34 +15,9 @@ const owned_by_type = """
   A-3,Salt Orchard,all,all,all,2029-04-01,2030-03-30,exclusive
   """
 
-// `grants` and `holdbacks` need no header.
-fn expect_answer(
-  options: Str,
-  expected: CommandResult,
-  names: Str = two_titles,
-  owned: Str = owned_outright,
-  grants: Str = "",
-  holdbacks: Str = "",
-) {
-  files: [(Str, [u8])] = [
-    ("names.csv", names),
-    ("groups.csv", "group,members\nLowlands,Belgium; Netherlands\n"),
-    ("owned.csv", owned),
-    ("grants.csv", "{columns},buyer,type\n{grants}"),
-    ("holdbacks.csv", "{columns}\n{holdbacks}"),
-  ]
-
-  scenarios.run(main.main, autostart: false, files: files, () => {
-    expect run_command(". {options}") == expected
-  })
-}
-
-fn refusal(message: Str) -> CommandResult {
-  CommandResult { exit_code: 2, stderr: "avails: {message}\n" }
-}
-
 test "each title gets its own answer, and a NO gets counteroffers" with scenarios {
   grants = """
+    {grant_columns}
     G-1,Night Ferry,Belgium,all,streaming,2027-07-01,2028-06-30,Kino,exclusive
     G-2,Salt Orchard,Lowlands,all,streaming,2027-01-01,2027-12-31,Kino,exclusive
     G-3,Salt Orchard,all,all,television,2028-01-01,2028-12-31,Alpen TV,exclusive
@@ -81,11 +41,16 @@ test "each title gets its own answer, and a NO gets counteroffers" with scenario
 
     """
   scope = "--territories Lowlands --media streaming --from 2028-01-01 --to 2028-12-31"
-  expect_answer("--sell exclusive {scope}", CommandResult { stdout }, grants: grants)
+  expect Files { owned: owned_outright, grants }.run("--sell exclusive {scope}")
+    == CommandResult { stdout }
 }
 
 const french_television = "--languages French --media television --from 2029-01-01 --to 2029-12-31"
-const shared_in_france = "G-1,Night Ferry,France,French,all,2029-12-31,2030-05-31,Kino,nonexclusive"
+
+const shared_in_france = """
+  {grant_columns}
+  G-1,Night Ferry,France,French,all,2029-12-31,2030-05-31,Kino,nonexclusive
+  """
 
 test "a nonexclusive deal can share a right with others" with scenarios {
   stdout = """
@@ -102,12 +67,8 @@ test "a nonexclusive deal can share a right with others" with scenarios {
       Salt Orchard
 
     """
-  expect_answer(
-    "--sell nonexclusive {french_television}",
-    CommandResult { stdout },
-    owned: owned_by_type,
-    grants: shared_in_france,
-  )
+  files = Files { owned: owned_by_type, grants: shared_in_france }
+  expect files.run("--sell nonexclusive {french_television}") == CommandResult { stdout }
 }
 
 test "an exclusive deal can't, even for a day" with scenarios {
@@ -131,12 +92,8 @@ test "an exclusive deal can't, even for a day" with scenarios {
     Can be sold: 0 of 2
 
     """
-  expect_answer(
-    "--sell exclusive {french_television}",
-    CommandResult { stdout },
-    owned: owned_by_type,
-    grants: shared_in_france,
-  )
+  files = Files { owned: owned_by_type, grants: shared_in_france }
+  expect files.run("--sell exclusive {french_television}") == CommandResult { stdout }
 }
 
 test "each part that isn't owned has its own line, as its conflict would" with scenarios {
@@ -162,11 +119,12 @@ test "each part that isn't owned has its own line, as its conflict would" with s
 
     """
   options = "--sell exclusive --title 'Night Ferry' --territories Lowlands {french_television}"
-  expect_answer(options, CommandResult { stdout }, owned: owned)
+  expect Files { owned }.run(options) == CommandResult { stdout }
 }
 
 test "a renewal gets past its buyer's grants, but not its buyer's holdbacks" with scenarios {
   grants = """
+    {grant_columns}
     G-1,Night Ferry,Belgium,all,streaming,2027-01-01,2029-06-30,Polder Play,exclusive
     G-2,Salt Orchard,Belgium,all,all,2029-01-01,2033-12-31,Polder Play,exclusive
     """
@@ -192,12 +150,9 @@ test "a renewal gets past its buyer's grants, but not its buyer's holdbacks" wit
 
     """
   scope = "--territories Belgium --media streaming --from 2029-01-01 --to 2030-12-31"
-  expect_answer(
-    "--sell exclusive --buyer 'polder  PLAY' {scope}",
-    CommandResult { stdout },
-    grants: grants,
-    holdbacks: "G-2,Salt Orchard,Belgium,French,streaming,2029-01-01,2029-02-28",
-  )
+  holdbacks = "{columns}\nG-2,Salt Orchard,Belgium,French,streaming,2029-01-01,2029-02-28"
+  files = Files { owned: owned_outright, grants, holdbacks }
+  expect files.run("--sell exclusive --buyer 'polder  PLAY' {scope}") == CommandResult { stdout }
 }
 
 test "a deal with only a start is for everything, and for good" with scenarios {
@@ -221,15 +176,14 @@ test "a deal with only a start is for everything, and for good" with scenarios {
     Can be sold: 0 of 2
 
     """
-  expect_answer(
-    "--sell nonexclusive --from 2028-01-01",
-    CommandResult { stdout },
-    holdbacks: "H-1,Salt Orchard,France,all,streaming,2031-01-01,2031-12-31",
-  )
+  holdbacks = "{columns}\nH-1,Salt Orchard,France,all,streaming,2031-01-01,2031-12-31"
+  files = Files { owned: owned_outright, holdbacks }
+  expect files.run("--sell nonexclusive --from 2028-01-01") == CommandResult { stdout }
 }
 
 test "contradictory contracts are flagged as ever, and both are in the way" with scenarios {
   grants = """
+    {grant_columns}
     G-1,Night Ferry,France,French,streaming,2029-04-11,2029-04-20,Kino,exclusive
     G-2,Night Ferry,France,French,streaming,2029-05-20,2029-05-31,Alpen TV,exclusive
     """
@@ -252,12 +206,10 @@ test "contradictory contracts are flagged as ever, and both are in the way" with
     """
   stderr = "avails: the contracts have 1 contradiction, marked CONFLICT in the report\n"
   scope = "--title 'Night Ferry' --territories France --languages French --media streaming"
-  expect_answer(
-    "--sell nonexclusive {scope} --from 2029-04-01 --to 2029-04-30",
-    CommandResult { exit_code: 1, stdout, stderr },
-    grants: grants,
-    holdbacks: "H-1,Night Ferry,France,all,streaming,2029-04-15,2029-04-16",
-  )
+  holdbacks = "{columns}\nH-1,Night Ferry,France,all,streaming,2029-04-15,2029-04-16"
+  files = Files { owned: owned_outright, grants, holdbacks }
+  expect files.run("--sell nonexclusive {scope} --from 2029-04-01 --to 2029-04-30")
+    == CommandResult { exit_code: 1, stdout, stderr }
 }
 
 test "a deal with a wrong option gets no answer" with scenarios {
@@ -269,15 +221,12 @@ test "a deal with a wrong option gets no answer" with scenarios {
     ("--sell exclusive --from 2028-01-01 --buyer ''", "--buyer is blank"),
     ("--sell exclusive --from 2028-01-01 --buyer ' \u{a0}'", "--buyer is blank"),
   )
-  expect_answer(options, refusal(message))
+  expect Files { owned: owned_outright }.run(options) == refusal(message)
 }
 
 test "a deal that covers nothing gets no answer" with scenarios {
   kind = each("language", "medium")
-  expect_answer(
-    "--sell exclusive --from 2028-01-01",
-    refusal("the deal covers nothing, since names.csv has no {kind}"),
-    names: two_titles.replace(kind, "title"),
-    owned: columns,
-  )
+  names = two_titles.replace(kind, "title")
+  expect Files { names, owned: columns }.run("--sell exclusive --from 2028-01-01")
+    == refusal("the deal covers nothing, since names.csv has no {kind}")
 }
