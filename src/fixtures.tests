@@ -28,6 +28,30 @@ pub data Files {
   holdbacks: Text = "{columns}\n",
 }
 
+// One title, with enough countries for a group inside a group.
+pub const nested_groups = Files {
+  names: """
+    kind,name
+    title,Night Ferry
+    country,Belgium
+    country,Netherlands
+    country,Luxembourg
+    country,France
+    country,Germany
+    country,Austria
+    country,Canada
+    language,Dutch
+    language,French
+    medium,television
+    medium,streaming
+    """,
+  groups: """
+    group,members
+    Europe,Benelux; France; Germany; Austria
+    Benelux,Belgium; Netherlands; Luxembourg
+    """,
+}
+
 pub fn Files.run(self, options: Str = "") -> CommandResult {
   files: [(Str, [u8])] = [
     ("names.csv", @names),

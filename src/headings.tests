@@ -1,6 +1,6 @@
 // Asks the whole command for a deal, with files whose headings could hide something.
 import server/scenarios { CommandResult }
-import ./fixtures { Files, columns, refusal, two_titles }
+import ./fixtures { Files, columns, nested_groups, refusal, two_titles }
 
 const owned_row = "A-1,Night Ferry,all,all,all,2027-01-01,2035-12-31"
 const names = "{two_titles}\ncountry,Luxembourg"
@@ -79,4 +79,20 @@ test "a file's only row stops the report if it ran into the header" with scenari
   )
   message = "{file}:1: a heading has the date 2030-01-01, so a row may have run into the header"
   expect files.run(deal_in("France")) == refusal(message)
+}
+
+test "a spreadsheet's export is read, with its own order of columns and blank ones" with scenarios {
+  holdbacks = "\u{feff}Start,End, ,Title,Contract,Territories,Languages,Media,Notes, \r\n"
+    + "2027-01-01,2027-06-30,,night  ferry,H-1,EUROPE,all,all,\"See letter,\r\npage 2\", \r\n"
+  stdout = """
+    == Night Ferry ==
+
+      Countries: France
+        Languages: French | Media: streaming
+          2027-01-01 to 2027-06-30  blocked            H-1 (holdback)
+          2027-07-01 to 2035-12-31  available
+
+    """
+  options = "--territories France --languages French --media streaming"
+  expect Files { ..nested_groups, holdbacks }.run(options) == CommandResult { stdout }
 }

@@ -1,6 +1,6 @@
 // Runs the whole command on a simulated machine, with the files in example/ or with smaller ones.
 import server/scenarios { CommandResult, read_file, run_command, write_file }
-import ./fixtures { Files, columns, grant_columns, refusal }
+import ./fixtures { Files, columns, grant_columns, nested_groups, refusal }
 
 const example: [(Str, [u8])] = embed "../example/"
 
@@ -383,4 +383,139 @@ test "a grant with an empty type stops the report" with scenarios {
   grants = "{grant_columns}\nG-1,Night Ferry,Belgium,French,streaming,2027-01-01,2028-12-31,Kino,"
   message = "grants.csv:2: the type \"\" isn't exclusive or nonexclusive"
   expect Files { ..one_title, grants }.run() == refusal(message)
+}
+
+test "a set of countries or languages is written with except, if that's shorter" with scenarios {
+  names = "{nested_groups.names}\nlanguage,German\nlanguage,English\nlanguage,Italian"
+  owned = """
+    {columns}
+    A-1,Night Ferry,all except Canada,all,all,2027-01-01,2035-12-31
+    """
+  grants = """
+    {grant_columns}
+    G-1,Night Ferry,Belgium,Dutch,all,2027-01-01,2028-12-31,Kino,exclusive
+    """
+  stdout = """
+    == Night Ferry ==
+
+      Countries: Belgium
+        Languages: Dutch | Media: television; streaming
+          2027-01-01 to 2028-12-31  blocked            G-1 (exclusive to Kino)
+          2029-01-01 to 2035-12-31  available
+        Languages: all listed except Dutch | Media: television; streaming
+          2027-01-01 to 2035-12-31  available
+
+      Countries: Europe except Belgium
+        Languages: all listed | Media: television; streaming
+          2027-01-01 to 2035-12-31  available
+
+    """
+  expect Files { ..nested_groups, names, owned, grants }.run() == CommandResult { stdout }
+}
+
+test "only the groups that lie wholly within --territories are shown" with scenarios {
+  groups = "{nested_groups.groups}\nFrancophone,France; Belgium; Canada"
+  owned = """
+    {columns}
+    A-1,Night Ferry,Europe,all,all,2027-01-01,2035-12-31
+    """
+  grants = """
+    {grant_columns}
+    G-1,Night Ferry,Belgium,all,all,2027-01-01,2027-12-31,Kino,exclusive
+    """
+  stdout = """
+    == Night Ferry ==
+
+      Groups: Benelux
+        Languages: French | Media: streaming
+          2027-01-01 to 2027-12-31  in part only       G-1 (exclusive to Kino)
+          2028-01-01 to 2035-12-31  available
+
+      Groups: Francophone
+        Languages: French | Media: streaming
+          2027-01-01 to 2027-12-31  in part only       G-1 (exclusive to Kino); not owned in every country
+          2028-01-01 to 2035-12-31  in part only       not owned in every country
+
+    """
+  options = "--by group --territories 'all except Austria' --languages French --media streaming"
+  expect Files { ..nested_groups, groups, owned, grants }.run(options) == CommandResult { stdout }
+}
+
+test "countries that lack the same part of a grant share a line, whenever they were acquired"
+    with scenarios {
+  owned = """
+    {columns}
+    A-1,Night Ferry,Belgium,all,all,2027-01-01,2030-06-30
+    A-2,Night Ferry,Netherlands,all,all,2027-02-01,2030-06-30
+    A-3,Night Ferry,Luxembourg,all,all,2027-03-01,2030-06-30
+    A-4,Night Ferry,France,all,all,2027-01-01,perpetual
+    A-5,Night Ferry,Germany,French,all,2027-01-01,perpetual
+    A-6,Night Ferry,Austria,all,all,2027-01-01,2030-03-31
+    A-7,Night Ferry,Austria,all,all,2030-04-01,perpetual
+    """
+  grants = """
+    {grant_columns}
+    G-1,Night Ferry,all,all,streaming,2030-01-01,2030-12-31,Kino,nonexclusive
+    """
+  stdout = """
+    == Night Ferry ==
+
+      CONFLICT: G-1 (nonexclusive to Kino) at grants.csv:2 grants what isn't owned
+        in Benelux | Dutch; French | streaming | 2030-07-01 to 2030-12-31
+
+      CONFLICT: G-1 (nonexclusive to Kino) at grants.csv:2 grants what isn't owned
+        in Germany | Dutch | streaming | 2030-01-01 to 2030-12-31
+
+      CONFLICT: G-1 (nonexclusive to Kino) at grants.csv:2 grants what isn't owned
+        in Canada | Dutch; French | streaming | 2030-01-01 to 2030-12-31
+
+      Countries: France
+        Languages: French | Media: streaming
+          2027-01-01 to 2029-12-31  available
+          2030-01-01 to 2030-12-31  nonexclusive only  G-1 (nonexclusive to Kino)
+          2031-01-01 to perpetual   available
+
+    """
+  stderr = "avails: the contracts have 3 contradictions, marked CONFLICT in the report\n"
+  options = "--territories France --languages French --media streaming"
+  expect Files { ..nested_groups, owned, grants }.run(options)
+    == CommandResult { exit_code: 1, stdout, stderr }
+}
+
+test "a buyer's grants may overlap, but not another buyer's, even for a day" with scenarios {
+  grants = """
+    {grant_columns}
+    G-1,Night Ferry,France,all,all,2027-01-01,2028-12-31,Kino,exclusive
+    G-2,Night Ferry,France,all,all,2028-07-01,2030-12-31,KINO,exclusive
+    G-3,Night Ferry,Europe,French,streaming,2030-12-31,2031-12-31,Alpen TV,exclusive
+    """
+  stdout = """
+    == Night Ferry ==
+
+      CONFLICT: G-2 (exclusive to KINO) at grants.csv:3 overlaps G-3 (exclusive to Alpen TV) at grants.csv:4
+        in France | French | streaming | 2030-12-31 to 2030-12-31
+
+      Countries: France
+        Languages: French | Media: streaming
+          2027-01-01 to 2028-06-30  blocked            G-1 (exclusive to Kino)
+          2028-07-01 to 2028-12-31  blocked            G-1 (exclusive to Kino); G-2 (exclusive to KINO)
+          2029-01-01 to 2030-12-30  blocked            G-2 (exclusive to KINO)
+          2030-12-31 to 2030-12-31  blocked            G-2 (exclusive to KINO); G-3 (exclusive to Alpen TV)
+          2031-01-01 to 2031-12-31  blocked            G-3 (exclusive to Alpen TV)
+          2032-01-01 to 2035-12-31  available
+
+    """
+  stderr = "avails: the contracts have 1 contradiction, marked CONFLICT in the report\n"
+  options = "--territories France --languages French --media streaming"
+  expect Files { ..nested_groups, grants }.run(options)
+    == CommandResult { exit_code: 1, stdout, stderr }
+}
+
+test "a country after except that was never in the list stops the report" with scenarios {
+  holdbacks = """
+    {columns}
+    H-1,Night Ferry,Europe except France; Canada,all,all,2027-01-01,2027-06-30
+    """
+  message = `holdbacks.csv:2: "Canada" comes after "except", but takes nothing away`
+  expect Files { ..nested_groups, holdbacks }.run() == refusal(message)
 }

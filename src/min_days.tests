@@ -1,6 +1,6 @@
 // Runs the whole command with --min-days, on a simulated machine.
 import server/scenarios { CommandResult }
-import ./fixtures { Files, columns, grant_columns, refusal }
+import ./fixtures { Files, columns, grant_columns, nested_groups, refusal }
 
 test "a gap between two sales is left out" with scenarios {
   grants = """
@@ -192,4 +192,29 @@ test "--min-days can't be used with --sell, whatever else is wrong with the deal
   options = each("--from 2031-01-01 --to 2031-12-31 --min-days 90", "--min-days 1")
   expect Files {}.run("--sell exclusive {options}")
     == refusal("--sell can't be used with --min-days, since a deal has its own dates")
+}
+
+test "a run of just N days stays, and one that --to cuts short goes" with scenarios {
+  grants = """
+    {grant_columns}
+    G-1,Night Ferry,France,all,all,2027-02-01,2027-02-28,Kino,nonexclusive
+    G-2,Night Ferry,France,all,all,2027-06-01,2027-12-31,Kino,nonexclusive
+    """
+  holdbacks = """
+    {columns}
+    H-1,Night Ferry,France,all,all,2027-03-01,2027-05-03
+    """
+  stdout = """
+    == Night Ferry ==
+
+      Countries: France
+        Languages: French | Media: streaming
+          2027-01-01 to 2027-01-31  available
+          2027-02-01 to 2027-02-28  nonexclusive only  G-1 (nonexclusive to Kino)
+          2027-03-01 to 2027-05-03  blocked            H-1 (holdback)
+
+    """
+  options =
+    "--territories France --languages French --media streaming --to 2027-06-30 --min-days 59"
+  expect Files { ..nested_groups, grants, holdbacks }.run(options) == CommandResult { stdout }
 }

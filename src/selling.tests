@@ -1,6 +1,6 @@
 // Checks deals with the whole command, on a simulated machine.
 import server/scenarios { CommandResult }
-import ./fixtures { Files, columns, grant_columns, refusal, two_titles }
+import ./fixtures { Files, columns, grant_columns, nested_groups, refusal, two_titles }
 
 const owned_outright = """
   {columns}
@@ -229,4 +229,32 @@ test "a deal that covers nothing gets no answer" with scenarios {
   names = two_titles.replace(kind, "title")
   expect Files { names, owned: columns }.run("--sell exclusive --from 2028-01-01")
     == refusal("the deal covers nothing, since names.csv has no {kind}")
+}
+
+test "what a deal lacks in each country narrows its counteroffers" with scenarios {
+  owned = """
+    {columns},type
+    A-1,Night Ferry,Belgium,all,all,2027-01-01,2029-09-30,exclusive
+    A-2,Night Ferry,Netherlands,all,all,2029-03-01,perpetual,nonexclusive
+    A-3,Night Ferry,Netherlands,all,all,2029-05-01,2035-12-31,exclusive
+    A-4,Night Ferry,Luxembourg,all,all,2027-01-01,perpetual,exclusive
+    """
+  stdout = """
+    == Night Ferry ==
+
+      NO
+        not owned
+          in Belgium | French | streaming | 2029-10-01 to 2029-12-31
+        not owned
+          in Netherlands | French | streaming | 2029-01-01 to 2029-02-28
+        not owned exclusively
+          in Netherlands | French | streaming | 2029-03-01 to 2029-04-30
+        Only in: Luxembourg
+        Shorter: 2029-05-01 to 2029-09-30
+
+    Can be sold: 0 of 1
+
+    """
+  options = "--sell exclusive --territories Benelux --languages French --media streaming --from 2029-01-01 --to 2029-12-31"
+  expect Files { ..nested_groups, owned }.run(options) == CommandResult { stdout }
 }
