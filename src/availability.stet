@@ -266,7 +266,7 @@ fn stack_of(clauses: [Clause], country: Id) -> Stack {
 
   var stack: Stack = []
   for at, clause in clauses {
-    if clause.countries.has(country) { stack.push(at) }
+    if clause.extent.countries.has(country) { stack.push(at) }
   }
 
   stack
@@ -275,11 +275,11 @@ fn stack_of(clauses: [Clause], country: Id) -> Stack {
 fn in_language(clauses: [Clause], stacks: [Stack], language: Id) -> List<Stack> {
   claim result == language_stacks(clauses, stacks, language)
 
-  stacks.map(stack => stack.filter(at => clauses[at].languages.has(language)))
+  stacks.map(stack => stack.filter(at => clauses[at].extent.languages.has(language)))
 }
 
 fn in_medium(clauses: [Clause], stacks: [Stack], medium: Id) -> List<Stack> {
   claim result == medium_stacks(clauses, stacks, medium)
 
-  stacks.map(stack => stack.filter(at => clauses[at].media.has(medium)))
+  stacks.map(stack => stack.filter(at => clauses[at].extent.media.has(medium)))
 }

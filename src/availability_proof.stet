@@ -12,9 +12,11 @@ spec fn is_within<T: Equal>(parts: [Part<T>], others: [Part<T>]) -> Bool {
 }
 
 spec fn is_stack_of(stack: [Size], clauses: [Clause], country: Id) -> Bool {
-  (every at in stack { at < clauses.size and clauses[at].countries.has(country) })
+  (every at in stack {
+    at < clauses.size and clauses[at].extent.countries.has(country)
+  })
     and every at, clause in clauses {
-      if clause.countries.has(country) { stack.has(at) }
+      if clause.extent.countries.has(country) { stack.has(at) }
     }
 }
 
@@ -28,11 +30,11 @@ spec fn are_stacks_of(stacks: [Stack], clauses: [Clause], countries: [Id]) -> Bo
 }
 
 spec fn language_stack(clauses: [Clause], stack: Stack, language: Id) -> Stack {
-  stack.filter(at => at < clauses.size and clauses[at].languages.has(language))
+  stack.filter(at => at < clauses.size and clauses[at].extent.languages.has(language))
 }
 
 spec fn medium_stack(clauses: [Clause], stack: Stack, medium: Id) -> Stack {
-  stack.filter(at => at < clauses.size and clauses[at].media.has(medium))
+  stack.filter(at => at < clauses.size and clauses[at].extent.media.has(medium))
 }
 
 spec fn language_stacks(clauses: [Clause], stacks: [Stack], language: Id) -> [Stack] {
@@ -96,7 +98,8 @@ proof fn narrowing_is_exact(stack: Stack, clauses: [Clause], right: Right) {
 
   narrowed = medium_stack(clauses, language_stack(clauses, stack, right.language), right.medium)
   prove every at in narrowed {
-    at < clauses.size and clauses[at].period.has(right.day) == rights.covers(clauses[at], right)
+    at < clauses.size
+      and clauses[at].extent.period.has(right.day) == rights.covers(clauses[at], right)
   }
 
   prove every at, clause in clauses {

@@ -5,7 +5,7 @@ import csv
 import time
 import unicode
 import ./names { Mistake, Names }
-import ./rights { Clause, Contract, Day, Id, Kind, Period }
+import ./rights { Clause, Contract, Day, Extent, Id, Kind, Period }
 import ./sheet { File, cell }
 import ./vocabulary { Vocabulary }
 
@@ -70,16 +70,16 @@ spec fn is_date(day: Day, text: Str) -> Bool {
 }
 
 spec fn is_read_from(clause: Clause, row: csv.Reader, known: Vocabulary) -> Bool {
-  is_cell(clause.countries, row, "territories", known.countries)
-    and is_cell(clause.languages, row, "languages", known.languages)
-    and is_cell(clause.media, row, "media", known.media)
+  is_cell(clause.extent.countries, row, "territories", known.countries)
+    and is_cell(clause.extent.languages, row, "languages", known.languages)
+    and is_cell(clause.extent.media, row, "media", known.media)
     and required(row, "start") returns start
     and required(row, "end") returns end
-    and is_date(clause.period.first, start)
+    and is_date(clause.extent.period.first, start)
     and if end.equals_no_case_ascii("perpetual") {
-      clause.period.last == rights.last_day
+      clause.extent.period.last == rights.last_day
     } else {
-      is_date(clause.period.last, end)
+      is_date(clause.extent.period.last, end)
     }
 }
 
@@ -108,10 +108,12 @@ fn Catalog.add(edit self, row: csv.Reader, kind: Kind, buyer: Str = "") {
   @clauses_by_title[title].push(Clause {
     contract: Frozen.of(Contract { kind, name: required(row, "contract"), buyer }),
     line: row.line,
-    countries: selection(row, "territories", @known.countries),
-    languages: selection(row, "languages", @known.languages),
-    media: selection(row, "media", @known.media),
-    period: parse_period(required(row, "start"), required(row, "end")),
+    extent: Extent {
+      countries: selection(row, "territories", @known.countries),
+      languages: selection(row, "languages", @known.languages),
+      media: selection(row, "media", @known.media),
+      period: parse_period(required(row, "start"), required(row, "end")),
+    },
   })
 }
 

@@ -64,12 +64,12 @@ test "each row becomes a clause of its title" {
 
   [[holdback], [owned, grant]] = catalog.clauses_by_title else panic("the rows are misplaced")
   expect holdback.contract.value == Contract { kind: :holdback, name: "H" }
-  expect holdback.period == Period { first: 1, last: 1 }
+  expect holdback.extent.period == Period { first: 1, last: 1 }
   expect owned.contract.value == Contract { kind: :owned_exclusively, name: "O" }
-  expect owned.period == Period { first: 0, last: rights.last_day }
+  expect owned.extent.period == Period { first: 0, last: rights.last_day }
   expect grant.contract.value == Contract { kind: :nonexclusive, name: "G", buyer: "Kino" }
-  expect grant.countries.list() == [1]
-  expect grant.period == Period { first: 2, last: 31 }
+  expect grant.extent.countries.list() == [1]
+  expect grant.extent.period == Period { first: 2, last: 31 }
 }
 
 test "a cell may have line breaks, unless it looks like the end of one row and the start of another" {

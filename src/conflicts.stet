@@ -5,23 +5,12 @@ part conflicts_proof
 import bitset { BitSet }
 import ./availability { ByLanguage, ByMedium, Part, Query, Territory }
 import ./names
-import ./rights { Clause, Contract, Id, Period, Right }
+import ./rights { Clause, Contract, Extent, Id, Period, Right }
 import ./timeline { Window }
 
 // A grant and a holdback or another grant that can't both be honored, by their positions among the
 // title's clauses.
 pub data Clash { first: Size, second: Size }
-
-// The rights that a conflict is about.
-pub data Extent { countries: BitSet, languages: BitSet, media: BitSet, period: Period }
-  where not countries.is_empty() and not languages.is_empty() and not media.is_empty()
-
-pub spec fn is_in(extent: Extent, right: Right) -> Bool {
-  extent.countries.has(right.country)
-    and extent.languages.has(right.language)
-    and extent.media.has(right.medium)
-    and extent.period.first <= right.day <= extent.period.last
-}
 
 pub spec fn is_grant(contract: Frozen<Contract>) -> Bool {
   contract.kind is :exclusive | :nonexclusive
@@ -36,13 +25,10 @@ pub spec fn rules_out(promise: Frozen<Contract>, grant: Frozen<Contract>) -> Boo
   }
 }
 
-pub spec fn share_a_right(a: Clause, b: Clause) -> Bool {
-  any right: Right { rights.covers(a, right) and rights.covers(b, right) }
-}
-
 pub spec fn contradict(a: Clause, b: Clause) -> Bool {
   opaque
-  (rules_out(a.contract, b.contract) or rules_out(b.contract, a.contract)) and share_a_right(a, b)
+  (rules_out(a.contract, b.contract) or rules_out(b.contract, a.contract))
+    and rights.share_a_right(a.extent, b.extent)
 }
 
 // Every buyer can have what it was promised, and no promise to anyone else is broken. A grant
@@ -122,53 +108,11 @@ fn is_clash(a: Clause, b: Clause) -> Bool {
   if a.contract.kind.is_owned() or b.contract.kind.is_owned() { return false }
   match (a.contract.kind, b.contract.kind) {
     (:holdback, :holdback) | (:nonexclusive, :nonexclusive) => false
-    (:holdback, _) | (_, :holdback) =>
-      overlaps(a, b) and names.key(a.contract.name) != names.key(b.contract.name)
-    else => overlaps(a, b) and names.key(a.contract.buyer) != names.key(b.contract.buyer)
+    (:holdback, _) | (_, :holdback) => rights.overlaps(a.extent, b.extent)
+      and names.key(a.contract.name) != names.key(b.contract.name)
+    else => rights.overlaps(a.extent, b.extent)
+      and names.key(a.contract.buyer) != names.key(b.contract.buyer)
   }
-}
-
-pub fn overlaps(a: Clause, b: Clause) -> Bool {
-  claim result == share_a_right(a, b)
-
-  // Any names that they have in common make such a right, on the later of their first days.
-  spec day = max(a.period.first, b.period.first)
-  prove every country: Id {
-    every language: Id {
-      every medium: Id {
-        right = Right { country, language, medium, day }
-        if rights.covers(a, right) and rights.covers(b, right) { share_a_right(a, b) }
-      }
-    }
-  }
-
-  a.period.first <= b.period.last
-    and b.period.first <= a.period.last
-    and a.countries.has_any(b.countries)
-    and a.languages.has_any(b.languages)
-    and a.media.has_any(b.media)
-}
-
-pub fn overlap(a: Clause, b: Clause) -> Extent {
-  require overlaps(a, b)
-  claim every right: Right {
-    is_in(result, right) == (rights.covers(a, right) and rights.covers(b, right))
-  }
-
-  Extent {
-    countries: intersection(a.countries, b.countries),
-    languages: intersection(a.languages, b.languages),
-    media: intersection(a.media, b.media),
-    period: Period {
-      first: max(a.period.first, b.period.first),
-      last: min(a.period.last, b.period.last),
-    },
-  }
-}
-
-fn intersection(take a: BitSet, b: BitSet) -> BitSet {
-  a.retain_all(b)
-  a
 }
 
 // What a grant promises that we don't have. Only a right that's owned can lack exclusivity.
@@ -188,7 +132,7 @@ pub spec fn is_overreach(clauses: [Clause], grant: Size, lack: Lack, right: Righ
 
 pub spec fn is_flagged(found: [Overreach], grant: Size, lack: Lack, right: Right) -> Bool {
   any overreach in found {
-    overreach.grant == grant and overreach.lack == lack and is_in(overreach.extent, right)
+    overreach.grant == grant and overreach.lack == lack and rights.is_in(overreach.extent, right)
   }
 }
 
@@ -255,20 +199,14 @@ fn parts_lacking_exclusivity(owned: [Clause], grant: Clause, unowned: [Extent]) 
   }
 
   // Most grants meet no such row, and needn't be gone through again.
-  if not owned.any(row => row.contract.kind is :owned_nonexclusively and overlaps(row, grant)) {
+  if not owned.any(
+    row => row.contract.kind is :owned_nonexclusively and rights.overlaps(row.extent, grant.extent)
+  ) {
     return []
   }
 
   exclusive = owned.filter(row => row.contract.kind is :owned_exclusively)
-  flagged = unowned.map(part => Clause {
-    contract: stand_in(),
-    line: grant.line,
-    countries: part.countries,
-    languages: part.languages,
-    media: part.media,
-    period: part.period,
-  })
-
+  flagged = unowned.map(extent => Clause { contract: stand_in(), line: grant.line, extent })
   unowned_parts(exclusive + flagged, grant)
 }
 
@@ -277,10 +215,12 @@ fn unowned_parts(owned: [Clause], grant: Clause) -> List<Extent> {
   proved require every row in owned { row.contract.kind.is_owned() }
   claim every right: Right { is_in_any(result, right) == is_beyond(owned, grant, right) }
 
-  rest = Clause { ..grant, countries: countries_in_doubt(owned, grant) }
-  if rest.countries.is_empty() { return [] }
+  countries = countries_in_doubt(owned, grant)
+  if countries.is_empty() { return [] }
+  rest = Clause { ..grant, extent: Extent { ..grant.extent, countries } }
   is_split_by_country = owned.any(row => {
-    row.countries.has_any(rest.countries) and not row.countries.has_all(rest.countries)
+    row.extent.countries.has_any(rest.extent.countries)
+      and not row.extent.countries.has_all(rest.extent.countries)
   })
 
   if is_split_by_country { subtract(pooled(owned, rest), rest) } else { subtract(owned, rest) }
@@ -289,21 +229,21 @@ fn unowned_parts(owned: [Clause], grant: Clause) -> List<Extent> {
 // Leaves out the countries in which one row has all that's granted.
 fn countries_in_doubt(owned: [Clause], grant: Clause) -> BitSet {
   claim every id: Id {
-    if result.has(id) { grant.countries.has(id) }
+    if result.has(id) { grant.extent.countries.has(id) }
   }
 
   claim every right: Right {
     if rights.covers(grant, right) { result.has(right.country) or any_covers(owned, right) }
   }
 
-  var left = copy grant.countries
+  var left = copy grant.extent.countries
   for row in owned {
-    if row.period.has(grant.period.first)
-        and row.period.has(grant.period.last)
-        and row.countries.has_any(left)
-        and row.languages.has_all(grant.languages)
-        and row.media.has_all(grant.media) {
-      left.remove_all(row.countries)
+    if row.extent.period.has(grant.extent.period.first)
+        and row.extent.period.has(grant.extent.period.last)
+        and row.extent.countries.has_any(left)
+        and row.extent.languages.has_all(grant.extent.languages)
+        and row.extent.media.has_all(grant.extent.media) {
+      left.remove_all(row.extent.countries)
     }
   }
 
@@ -328,7 +268,7 @@ fn pooled(owned: [Clause], grant: Clause) -> List<Clause> {
       }
     }
 
-    add_to_pools(edit pools, owned[at], grant.period)
+    add_to_pools(edit pools, owned[at], grant.extent.period)
   }
 
   pools
@@ -339,21 +279,23 @@ fn pooled(owned: [Clause], grant: Clause) -> List<Clause> {
 fn alike_together(owned: [Clause], grant: Clause) -> List<Size> {
   claim every at in result { at < owned.size }
   claim every at, row in owned {
-    if row.countries.has_any(grant.countries) and row.languages.has_any(grant.languages) {
+    if row.extent.countries.has_any(grant.extent.countries)
+        and row.extent.languages.has_any(grant.extent.languages) {
       result.has(at)
     }
   }
 
   var order = List<Size>()
   for at, row in owned {
-    if row.countries.has_any(grant.countries) and row.languages.has_any(grant.languages) {
+    if row.extent.countries.has_any(grant.extent.countries)
+        and row.extent.languages.has_any(grant.extent.languages) {
       order.push(at)
     }
   }
 
   order.sort_by(at => {
-    days = trimmed(owned[at].period, grant.period)
-    (days.first, days.last, owned[at].languages.key(), owned[at].media.key())
+    days = trimmed(owned[at].extent.period, grant.extent.period)
+    (days.first, days.last, owned[at].extent.languages.key(), owned[at].extent.media.key())
   })
 
   order
@@ -370,14 +312,14 @@ fn add_to_pools(edit pools: List<Clause>, row: Clause, days: Period) {
     }
   }
 
-  period = trimmed(row.period, days)
+  period = trimmed(row.extent.period, days)
   if pools.last() is some(last)
-      and last.period == period
-      and are_same(last.languages, row.languages)
-      and are_same(last.media, row.media) {
-    pools[pools.size - 1].countries.add_all(row.countries)
+      and last.extent.period == period
+      and are_same(last.extent.languages, row.extent.languages)
+      and are_same(last.extent.media, row.extent.media) {
+    pools[pools.size - 1].extent.countries.add_all(row.extent.countries)
   } else {
-    pools.push(Clause { ..row, contract: stand_in(), period })
+    pools.push(Clause { ..row, contract: stand_in(), extent: Extent { ..row.extent, period } })
   }
 }
 
@@ -395,12 +337,12 @@ fn trimmed(period: Period, days: Period) -> Period {
 fn subtract(owned: [Clause], grant: Clause) -> List<Extent> {
   claim every right: Right { is_in_any(result, right) == is_beyond(owned, grant, right) }
 
-  granted_countries = grant.countries.list()
+  granted_countries = grant.extent.countries.list()
   query = Query {
     territories: granted_countries.map(id => Territory { countries: [id] }),
-    languages: grant.languages.list(),
-    media: grant.media.list(),
-    period: grant.period,
+    languages: grant.extent.languages.list(),
+    media: grant.extent.media.list(),
+    period: grant.extent.period,
   }
 
   answers = availability.by_territory(owned, query)

@@ -3,7 +3,7 @@
 part of conflicts
 
 spec fn is_in_any(extents: [Extent], right: Right) -> Bool {
-  any extent in extents { is_in(extent, right) }
+  any extent in extents { rights.is_in(extent, right) }
 }
 
 spec fn any_covers(rows: [Clause], right: Right) -> Bool {
@@ -88,14 +88,14 @@ proof fn shown_gap_is_unowned(
 }
 
 pub proof fn extent_has_a_right(extent: Extent) {
-  claim any right: Right { is_in(extent, right) }
+  claim any right: Right { rights.is_in(extent, right) }
 
   prove every country: Id {
     every language: Id {
       every medium: Id {
         right = Right { country, language, medium, day: extent.period.first }
-        if is_in(extent, right) {
-          any one: Right { is_in(extent, one) }
+        if rights.is_in(extent, right) {
+          any one: Right { rights.is_in(extent, one) }
         }
       }
     }
@@ -110,7 +110,7 @@ proof fn clash_breaks_a_promise(clauses: [Clause], clash: Clash) {
 
 proof fn overreach_breaks_a_promise(clauses: [Clause], overreach: Overreach) {
   require every right: Right {
-    if is_in(overreach.extent, right) {
+    if rights.is_in(overreach.extent, right) {
       is_overreach(clauses, overreach.grant, overreach.lack, right)
     }
   }
@@ -121,7 +121,7 @@ proof fn overreach_breaks_a_promise(clauses: [Clause], overreach: Overreach) {
     every language: Id {
       every medium: Id {
         right = Right { country, language, medium, day: overreach.extent.period.first }
-        if is_in(overreach.extent, right) { not can_be_honored(clauses) }
+        if rights.is_in(overreach.extent, right) { not can_be_honored(clauses) }
       }
     }
   }

@@ -3,16 +3,15 @@
 part counteroffers_proof
 
 import bitset { BitSet }
-import ./conflicts { Extent }
 import ./deals { Deal, Obstacle }
-import ./rights { Clause, Day, Id, Period, Right }
+import ./rights { Clause, Day, Extent, Id, Period, Right }
 
 pub data Counteroffers { only_in: BitSet?, shorter: Period?, later: Period? }
 
 // The rest of the deal can be sold in this country.
 pub spec fn sells_in(clauses: [Clause], deal: Deal, country: Id) -> Bool {
   every right: Right {
-    if right.country == country and conflicts.is_in(deal.extent, right) {
+    if right.country == country and rights.is_in(deal.extent, right) {
       deals.is_clear(clauses, deal.sale, deal.buyer, right)
     }
   }

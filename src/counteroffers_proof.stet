@@ -12,14 +12,14 @@ spec fn avoids(run: Period, obstacles: [Obstacle]) -> Bool {
 proof fn has_a_right_at(extent: Extent, country: Id, day: Day) {
   require extent.countries.has(country) and extent.period.has(day)
   claim any right: Right {
-    conflicts.is_in(extent, right) and right.country == country and right.day == day
+    rights.is_in(extent, right) and right.country == country and right.day == day
   }
 
   prove every language: Id {
     every medium: Id {
-      if conflicts.is_in(extent, Right { country, language, medium, day }) {
+      if rights.is_in(extent, Right { country, language, medium, day }) {
         any right: Right {
-          conflicts.is_in(extent, right) and right.country == country and right.day == day
+          rights.is_in(extent, right) and right.country == country and right.day == day
         }
       }
     }
@@ -28,7 +28,7 @@ proof fn has_a_right_at(extent: Extent, country: Id, day: Day) {
 
 proof fn has_a_right_on(extent: Extent, day: Day) {
   require extent.period.has(day)
-  claim any right: Right { conflicts.is_in(extent, right) and right.day == day }
+  claim any right: Right { rights.is_in(extent, right) and right.day == day }
 
   if extent.countries.first_from(0) is some(country) { has_a_right_at(extent, country, day) }
 }

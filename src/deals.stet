@@ -2,9 +2,9 @@
 
 part deals_proof
 
-import ./conflicts { Extent, Lack }
+import ./conflicts { Lack }
 import ./names
-import ./rights { Clause, Contract, Kind, Right }
+import ./rights { Clause, Contract, Extent, Kind, Right }
 
 pub table Sale | kind: Kind {
   exclusive    | :exclusive
@@ -47,12 +47,12 @@ pub spec fn is_clear(clauses: [Clause], sale: Sale, buyer: Text?, right: Right) 
 
 pub spec fn can_be_sold(clauses: [Clause], deal: Deal) -> Bool {
   every right: Right {
-    if conflicts.is_in(deal.extent, right) { is_clear(clauses, deal.sale, deal.buyer, right) }
+    if rights.is_in(deal.extent, right) { is_clear(clauses, deal.sale, deal.buyer, right) }
   }
 }
 
 pub spec fn is_reason(clauses: [Clause], deal: Deal, reason: Reason, right: Right) -> Bool {
-  conflicts.is_in(deal.extent, right) and match reason {
+  rights.is_in(deal.extent, right) and match reason {
     :row(at) => at < clauses.size
       and rights.covers(clauses[at], right)
       and rules_out(clauses[at].contract, deal.sale, deal.buyer)
@@ -63,7 +63,7 @@ pub spec fn is_reason(clauses: [Clause], deal: Deal, reason: Reason, right: Righ
 
 pub spec fn is_shown(found: [Obstacle], reason: Reason, right: Right) -> Bool {
   any obstacle in found {
-    obstacle.reason == reason and conflicts.is_in(obstacle.extent, right)
+    obstacle.reason == reason and rights.is_in(obstacle.extent, right)
   }
 }
 
@@ -80,9 +80,8 @@ pub spec fn has_every_reason(found: [Obstacle], clauses: [Clause], deal: Deal) -
 // Between them, the obstacles have just those of the deal's rights that can't be sold.
 pub spec fn cover_the_unsellable(found: [Obstacle], clauses: [Clause], deal: Deal) -> Bool {
   every right: Right {
-    (any obstacle in found { conflicts.is_in(obstacle.extent, right) })
-      == (conflicts.is_in(deal.extent, right)
-        and not is_clear(clauses, deal.sale, deal.buyer, right))
+    (any obstacle in found { rights.is_in(obstacle.extent, right) })
+      == (rights.is_in(deal.extent, right) and not is_clear(clauses, deal.sale, deal.buyer, right))
   }
 }
 
@@ -117,7 +116,7 @@ fn rows_in_the_way(clauses: [Clause], deal: Deal) -> List<Obstacle> {
 pub data Overlap { row: Size, extent: Extent }
 
 pub spec fn is_shared(found: [Overlap], row: Size, right: Right) -> Bool {
-  any shared in found { shared.row == row and conflicts.is_in(shared.extent, right) }
+  any shared in found { shared.row == row and rights.is_in(shared.extent, right) }
 }
 
 // Returns what the deal's buyer has of it already.
@@ -128,7 +127,7 @@ pub fn already_sold(clauses: [Clause], deal: Deal) -> List<Overlap> {
         == (row < clauses.size
           and is_granted_to(clauses[row].contract, deal.buyer)
           and rights.covers(clauses[row], right)
-          and conflicts.is_in(deal.extent, right))
+          and rights.is_in(deal.extent, right))
     }
   }
 
@@ -142,15 +141,14 @@ fn overlapping(clauses: [Clause], deal: Deal) -> List<Overlap> {
       is_shared(result, row, right)
         == (row < clauses.size
           and rights.covers(clauses[row], right)
-          and conflicts.is_in(deal.extent, right))
+          and rights.is_in(deal.extent, right))
     }
   }
 
-  grant = deal.as_grant()
   var found = List<Overlap>()
   for row, clause in clauses {
-    if conflicts.overlaps(clause, grant) {
-      found.push(Overlap { row, extent: conflicts.overlap(clause, grant) })
+    if rights.overlaps(clause.extent, deal.extent) {
+      found.push(Overlap { row, extent: rights.overlap(clause.extent, deal.extent) })
     }
   }
 
@@ -199,7 +197,7 @@ fn lacks(clauses: [Clause], deal: Deal) -> List<Obstacle> {
 
   prove every overreach in found {
     every right: Right {
-      if conflicts.is_in(overreach.extent, right) {
+      if rights.is_in(overreach.extent, right) {
         conflicts.is_flagged(found, overreach.grant, overreach.lack, right)
       }
     }
@@ -210,12 +208,5 @@ fn lacks(clauses: [Clause], deal: Deal) -> List<Obstacle> {
 
 // Only its kind and its rights mean anything, since the deal isn't in a file.
 fn Deal.as_grant(self) -> Clause {
-  Clause {
-    contract: Frozen.of(Contract { kind: @sale.kind, name: "" }),
-    line: 0,
-    countries: @extent.countries,
-    languages: @extent.languages,
-    media: @extent.media,
-    period: @extent.period,
-  }
+  Clause { contract: Frozen.of(Contract { kind: @sale.kind, name: "" }), line: 0, extent: @extent }
 }

@@ -7,7 +7,7 @@ pub spec fn is_signed_as(grant: Clause, deal: Deal, clauses: [Clause]) -> Bool {
   signed = grant.contract
   signed.kind == (if deal.sale is :exclusive { Kind.exclusive } else { Kind.nonexclusive })
     and (every right: Right {
-      rights.covers(grant, right) == conflicts.is_in(deal.extent, right)
+      rights.covers(grant, right) == rights.is_in(deal.extent, right)
     })
     and (every row in clauses { names.key(row.contract.name) != names.key(signed.name) })
     and match deal.buyer {
@@ -50,8 +50,8 @@ proof fn reasons_cover_the_unsellable(found: [Obstacle], clauses: [Clause], deal
   claim cover_the_unsellable(found, clauses, deal)
 
   prove every right: Right {
-    if conflicts.is_in(deal.extent, right) and not is_clear(clauses, deal.sale, deal.buyer, right) {
-      any obstacle in found { conflicts.is_in(obstacle.extent, right) }
+    if rights.is_in(deal.extent, right) and not is_clear(clauses, deal.sale, deal.buyer, right) {
+      any obstacle in found { rights.is_in(obstacle.extent, right) }
     }
   } by {
     reason = first_reason(clauses, deal, right)
@@ -61,15 +61,13 @@ proof fn reasons_cover_the_unsellable(found: [Obstacle], clauses: [Clause], deal
 
   prove every obstacle in found {
     every right: Right {
-      if conflicts.is_in(obstacle.extent, right) { is_shown(found, obstacle.reason, right) }
+      if rights.is_in(obstacle.extent, right) { is_shown(found, obstacle.reason, right) }
     }
   }
 
   prove every obstacle in found {
     every right: Right {
-      if conflicts.is_in(obstacle.extent, right) {
-        is_reason(clauses, deal, obstacle.reason, right)
-      }
+      if rights.is_in(obstacle.extent, right) { is_reason(clauses, deal, obstacle.reason, right) }
     }
   }
 }
@@ -87,7 +85,7 @@ proof fn overreach_is_a_reason(
   require rights.is_owned(owned, right) == rights.is_owned(clauses, right)
   require rights.lacks_exclusivity(owned, right) == rights.lacks_exclusivity(clauses, right)
   require grant.contract.kind == deal.sale.kind
-  require rights.covers(grant, right) == conflicts.is_in(deal.extent, right)
+  require rights.covers(grant, right) == rights.is_in(deal.extent, right)
   claim conflicts.is_overreach(owned + [grant], at, lack, right)
     == (at == owned.size and is_reason(clauses, deal, :lack(lack), right))
 }

@@ -3,12 +3,12 @@
 import bitset { BitSet }
 import printf
 import ./availability { ByLanguage }
-import ./conflicts { Extent, Lack }
+import ./conflicts { Lack }
 import ./counteroffers { Counteroffers }
 import ./deals { Deal, Reason }
 import ./labels
 import ./request { Request }
-import ./rights { Clause, Id, Kind }
+import ./rights { Clause, Extent, Id, Kind }
 import ./scraps { MinDays }
 import ./sheet
 import ./timeline { Status, Window }
@@ -37,7 +37,8 @@ fn conflict_flags(known: Vocabulary, clauses: [Clause]) -> List<Text> {
   clashes = found.clashes.map(clash => {
     first = clauses[clash.first]
     second = clauses[clash.second]
-    flag(known, "{cite(first)} overlaps {cite(second)}", conflicts.overlap(first, second))
+    shared = rights.overlap(first.extent, second.extent)
+    flag(known, "{cite(first)} overlaps {cite(second)}", shared)
   })
 
   overreaches = found.overreaches.map(overreach => {

@@ -4,10 +4,9 @@ import bitset { BitSet }
 import cli
 import time
 import ./availability { Query, Territory }
-import ./conflicts { Extent }
 import ./deals { Deal, Sale }
 import ./names { Group, Mistake, Names }
-import ./rights { Day, Id, Period }
+import ./rights { Day, Extent, Id, Period }
 import ./scraps { MinDays }
 import ./vocabulary { Vocabulary }
 

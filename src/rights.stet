@@ -28,25 +28,28 @@ pub fn Kind.is_owned(self) -> Bool { self is :owned_exclusively | :owned_nonexcl
 // Only a grant has a buyer. For the other kinds it's empty.
 pub data Contract { kind: Kind, name: Text, buyer: Text = "" }
 
-// One row of a file. It covers every combination of its countries, languages, media and days.
+// A set of rights: every combination of its countries, languages, media and days.
+pub data Extent { countries: BitSet, languages: BitSet, media: BitSet, period: Period }
+  where not countries.is_empty() and not languages.is_empty() and not media.is_empty()
+
+// One row of a file.
 pub data Clause {
   contract: Frozen<Contract>,  // Shared, since thousands of windows may name it.
   line: Size,
-  countries: BitSet,
-  languages: BitSet,
-  media: BitSet,
-  period: Period,
+  extent: Extent,
 }
 
 // The smallest thing that can be sold. The rules of the trade are stated below in these terms.
 pub data Right { country: Id, language: Id, medium: Id, day: Day }
 
-pub spec fn covers(clause: Clause, right: Right) -> Bool {
-  clause.countries.has(right.country)
-    and clause.languages.has(right.language)
-    and clause.media.has(right.medium)
-    and clause.period.first <= right.day <= clause.period.last
+pub spec fn is_in(extent: Extent, right: Right) -> Bool {
+  extent.countries.has(right.country)
+    and extent.languages.has(right.language)
+    and extent.media.has(right.medium)
+    and extent.period.first <= right.day <= extent.period.last
 }
+
+pub spec fn covers(clause: Clause, right: Right) -> Bool { is_in(clause.extent, right) }
 
 pub spec fn is_under(clauses: [Clause], kind: Kind, right: Right) -> Bool {
   any clause in clauses { clause.contract.kind == kind and covers(clause, right) }
@@ -75,4 +78,51 @@ pub spec fn is_sellable_exclusively(clauses: [Clause], right: Right) -> Bool {
 pub spec fn is_in_the_way(clauses: [Clause], contract: Frozen<Contract>, right: Right) -> Bool {
   not contract.kind.is_owned()
     and any clause in clauses { clause.contract == contract and covers(clause, right) }
+}
+
+pub spec fn share_a_right(a: Extent, b: Extent) -> Bool {
+  any right: Right { is_in(a, right) and is_in(b, right) }
+}
+
+pub fn overlaps(a: Extent, b: Extent) -> Bool {
+  claim result == share_a_right(a, b)
+
+  // Any names that they have in common make such a right, on the later of their first days.
+  spec day = max(a.period.first, b.period.first)
+  prove every country: Id {
+    every language: Id {
+      every medium: Id {
+        right = Right { country, language, medium, day }
+        if is_in(a, right) and is_in(b, right) { share_a_right(a, b) }
+      }
+    }
+  }
+
+  a.period.first <= b.period.last
+    and b.period.first <= a.period.last
+    and a.countries.has_any(b.countries)
+    and a.languages.has_any(b.languages)
+    and a.media.has_any(b.media)
+}
+
+pub fn overlap(a: Extent, b: Extent) -> Extent {
+  require overlaps(a, b)
+  claim every right: Right {
+    is_in(result, right) == (is_in(a, right) and is_in(b, right))
+  }
+
+  Extent {
+    countries: intersection(a.countries, b.countries),
+    languages: intersection(a.languages, b.languages),
+    media: intersection(a.media, b.media),
+    period: Period {
+      first: max(a.period.first, b.period.first),
+      last: min(a.period.last, b.period.last),
+    },
+  }
+}
+
+fn intersection(take a: BitSet, b: BitSet) -> BitSet {
+  a.retain_all(b)
+  a
 }

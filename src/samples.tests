@@ -1,8 +1,22 @@
-// Builds clauses and deals for the other tests.
+// Builds extents, clauses and deals for the other tests.
 import bitset { BitSet }
-import ./conflicts { Extent }
 import ./deals { Deal, Sale }
-import ./rights { Clause, Contract, Day, Id, Kind, Period }
+import ./rights { Clause, Contract, Day, Extent, Id, Kind, Period }
+
+pub fn extent(
+  first: Day,
+  last: Day,
+  countries: [Id] = [0],
+  languages: [Id] = [0],
+  media: [Id] = [0],
+) -> Extent {
+  Extent {
+    countries: BitSet.of(countries),
+    languages: BitSet.of(languages),
+    media: BitSet.of(media),
+    period: Period { first, last },
+  }
+}
 
 pub fn clause(
   kind: Kind,
@@ -17,20 +31,10 @@ pub fn clause(
   Clause {
     contract: Frozen.of(Contract { kind, name, buyer }),
     line: 2,
-    countries: BitSet.of(countries),
-    languages: BitSet.of(languages),
-    media: BitSet.of(media),
-    period: Period { first, last },
+    extent: extent(first, last, countries, languages, media),
   }
 }
 
 pub fn deal(sale: Sale, first: Day, last: Day, countries: [Id] = [0]) -> Deal {
-  extent = Extent {
-    countries: BitSet.of(countries),
-    languages: BitSet.of([0]),
-    media: BitSet.of([0]),
-    period: Period { first, last },
-  }
-
-  Deal { sale, extent }
+  Deal { sale, extent: extent(first, last, countries) }
 }

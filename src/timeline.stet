@@ -24,7 +24,7 @@ pub data Window { period: Period, standing: Standing }
 
 pub spec fn binds(clauses: [Clause], stack: [Size], kind: Kind, day: Day) -> Bool {
   any at in stack {
-    at < clauses.size and clauses[at].contract.kind == kind and clauses[at].period.has(day)
+    at < clauses.size and clauses[at].contract.kind == kind and clauses[at].extent.period.has(day)
   }
 }
 
@@ -55,7 +55,7 @@ pub spec fn is_blocker(
   day: Day,
 ) -> Bool {
   not contract.kind.is_owned() and any at in stack {
-    at < clauses.size and clauses[at].contract == contract and clauses[at].period.has(day)
+    at < clauses.size and clauses[at].contract == contract and clauses[at].extent.period.has(day)
   }
 }
 
@@ -158,7 +158,7 @@ fn extend(edit found: List<Window>, take next: Window) {
 // The clause is in force on all of these days, or on none.
 spec fn is_steady(clauses: [Clause], at: Size, first: Day, last: Day) -> Bool {
   if at >= clauses.size { return true }
-  term = clauses[at].period
+  term = clauses[at].extent.period
   last < term.first or term.last < first or (term.first <= first and last <= term.last)
 }
 
@@ -172,7 +172,7 @@ fn last_unchanged_day(clauses: [Clause], stacks: [Stack], period: Period) -> Day
   var last = period.last
   for stack in stacks {
     for at in stack {
-      term = clauses[at].period
+      term = clauses[at].extent.period
       if term.first > period.first {
         last = min(last, term.first - 1)
       } else if term.last >= period.first {
@@ -221,7 +221,7 @@ fn ownership(clauses: [Clause], stack: Stack, day: Day) -> Ownership {
 fn is_in_force(clauses: [Clause], stack: Stack, kind: Kind, day: Day) -> Bool {
   claim result == binds(clauses, stack, kind, day)
 
-  stack.any(at => clauses[at].contract.kind == kind and clauses[at].period.has(day))
+  stack.any(at => clauses[at].contract.kind == kind and clauses[at].extent.period.has(day))
 }
 
 table status_under(
@@ -263,7 +263,7 @@ fn blockers_on(clauses: [Clause], stacks: [Stack], day: Day) -> List<Frozen<Cont
       }
 
       clause = clauses[at]
-      if not clause.contract.kind.is_owned() and clause.period.has(day) {
+      if not clause.contract.kind.is_owned() and clause.extent.period.has(day) {
         blockers.push(clause.contract)
       }
     }
