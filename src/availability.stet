@@ -5,6 +5,7 @@
 
 part availability_proof
 
+import ./parts { Part, answer_each, merged }
 import ./rights { Clause, Contract, Day, Id, Kind, Period, Right }
 import ./timeline { Stack, Standing, Window }
 
@@ -17,9 +18,6 @@ pub data Query {
   media: List<Id>,
   period: Period,
 }
-
-// Territories, languages or media for which the answer is the same.
-pub data Part<T> { ids: List<Id>, answer: T } where ids.size > 0
 
 pub type ByMedium = List<Part<List<Window>>>
 pub type ByLanguage = List<Part<ByMedium>>
@@ -191,42 +189,21 @@ pub proof fn offer_breaks_no_contract(
 fn by_language(clauses: [Clause], stacks: [Stack], query: Query) -> ByLanguage {
   claim answers_languages(result, clauses, stacks, query)
 
-  singles = query.languages.map(id => Part { ids: [id], answer: in_language(clauses, stacks, id) })
-  alike = merged(singles)
-
-  answers =
-    alike.map(part => Part { ids: part.ids, answer: by_medium(clauses, part.answer, query) })
-  merged(answers)
+  answer_each(
+    query.languages,
+    id => in_language(clauses, stacks, id),
+    narrowed => by_medium(clauses, narrowed, query),
+  )
 }
 
 fn by_medium(clauses: [Clause], stacks: [Stack], query: Query) -> ByMedium {
   claim answers_media(result, clauses, stacks, query)
 
-  singles = query.media.map(id => Part { ids: [id], answer: in_medium(clauses, stacks, id) })
-  alike = merged(singles)
-
-  answers = alike.map(part => Part {
-    ids: part.ids,
-    answer: timeline.windows(clauses, part.answer, query.period),
-  })
-
-  merged(answers)
-}
-
-// Joins the parts that have the same answer.
-fn merged<T: Equal>(take parts: List<Part<T>>) -> List<Part<T>> {
-  claim is_within(old parts, result) and is_within(result, old parts)
-
-  var joined = List<Part<T>>()
-  for part in take parts {
-    if joined.find_where(earlier => earlier.answer == part.answer) is some(at) {
-      joined[at].ids.extend(part.ids)
-    } else {
-      joined.push(part)
-    }
-  }
-
-  joined
+  answer_each(
+    query.media,
+    id => in_medium(clauses, stacks, id),
+    narrowed => timeline.windows(clauses, narrowed, query.period),
+  )
 }
 
 fn alike_territories(clauses: [Clause], territories: [Territory]) -> List<Part<List<Stack>>> {

@@ -2,15 +2,6 @@
 
 part of availability
 
-// Whatever answer an id has in `parts`, it has in `others` too.
-spec fn is_within<T: Equal>(parts: [Part<T>], others: [Part<T>]) -> Bool {
-  every part in parts {
-    every id in part.ids {
-      any other in others { other.ids.has(id) and other.answer == part.answer }
-    }
-  }
-}
-
 spec fn is_stack_of(stack: [Size], clauses: [Clause], country: Id) -> Bool {
   (every at in stack {
     at < clauses.size and clauses[at].extent.countries.has(country)

@@ -3,8 +3,9 @@
 part conflicts_proof
 
 import bitset { BitSet }
-import ./availability { ByLanguage, ByMedium, Part, Query, Territory }
+import ./availability { ByLanguage, ByMedium, Query, Territory }
 import ./names
+import ./parts { Part }
 import ./rights { Clause, Contract, Extent, Id, Period, Right }
 import ./timeline { Window }
 
