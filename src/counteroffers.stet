@@ -4,7 +4,8 @@ part counteroffers_proof
 
 import bitset { BitSet }
 import ./deals { Deal, Obstacle }
-import ./rights { Clause, Day, Extent, Id, Period, Right }
+import ./rights { Clause, Day, Extent, Id, Period, Right, is_within }
+import ./subtraction
 
 pub data Counteroffers { only_in: BitSet?, shorter: Period?, later: Period? }
 
@@ -21,10 +22,6 @@ pub spec fn sells_in(clauses: [Clause], deal: Deal, country: Id) -> Bool {
 pub spec fn sells_during(clauses: [Clause], deal: Deal, period: Period) -> Bool {
   opaque
   deals.can_be_sold(clauses, Deal { ..deal, extent: Extent { ..deal.extent, period } })
-}
-
-pub spec fn is_within(run: Period, period: Period) -> Bool {
-  period.first <= run.first and run.last <= period.last
 }
 
 // A perpetual run is longer than any that ends, and the earlier of two equal runs is the better.
@@ -111,9 +108,8 @@ fn clear_countries(obstacles: [Obstacle], countries: BitSet) -> BitSet? {
   if left.is_empty() { none } else { left }
 }
 
-// Returns the runs of days between the obstacles, which have to lie within the period.
+// Returns the runs of days between the obstacles.
 fn clear_runs(obstacles: [Obstacle], period: Period) -> List<Period> {
-  proved require every obstacle in obstacles { is_within(obstacle.extent.period, period) }
   claim every run in result { is_within(run, period) and avoids(run, obstacles) }
   claim every other: Period {
     if is_within(other, period) and avoids(other, obstacles) {
@@ -121,28 +117,7 @@ fn clear_runs(obstacles: [Obstacle], period: Period) -> List<Period> {
     }
   }
 
-  var blocked = obstacles.map(obstacle => obstacle.extent.period)
-  blocked.sort_by(days => days.first)
-
-  var runs = List<Period>(), first = period.first
-  for done, days in blocked {
-    invariant period.has(first) and every earlier in blocked[..done] { earlier.last < first }
-
-    // The runs so far are clear, and they hold every clear run that starts before `first`.
-    invariant every run in runs { is_within(run, period) and avoids(run, obstacles) }
-    invariant every other: Period {
-      if period.first <= other.first < first and avoids(other, obstacles) {
-        any run in runs { is_within(other, run) }
-      }
-    }
-
-    if first < days.first { runs.push(Period { first, last: days.first - 1 }) }
-    if days.last >= period.last { return runs }
-    first = max(first, days.last + 1)
-  }
-
-  runs.push(Period { first, last: period.last })
-  runs
+  subtraction.days_left(period, obstacles.map(obstacle => obstacle.extent.period))
 }
 
 // A perpetual run is longer than any other, and the earliest wins a tie.

@@ -60,14 +60,8 @@ proof fn obstacles_rule_out_days(
     extent: Extent { ..deal.extent, period },
   })
 
-  claim every obstacle in obstacles { is_within(obstacle.extent.period, period) }
   claim every run: Period {
     if is_within(run, period) { sells_during(clauses, deal, run) == avoids(run, obstacles) }
-  }
-
-  prove every obstacle in obstacles { is_within(obstacle.extent.period, period) } by {
-    has_a_right_on(obstacle.extent, obstacle.extent.period.first)
-    has_a_right_on(obstacle.extent, obstacle.extent.period.last)
   }
 
   prove every obstacle in obstacles {

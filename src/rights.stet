@@ -20,6 +20,10 @@ pub fn Period.has(self, day: Int) -> Bool { @first <= day <= @last }
 
 pub fn Period.is_perpetual(self) -> Bool { @last == last_day }
 
+pub spec fn is_within(run: Period, period: Period) -> Bool {
+  period.first <= run.first and run.last <= period.last
+}
+
 // The last two are grants.
 pub type Kind = owned_exclusively | owned_nonexclusively | holdback | exclusive | nonexclusive
 
