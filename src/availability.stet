@@ -5,7 +5,7 @@
 
 part availability_proof
 
-import ./parts { Part, answer_each, merged }
+import ./parts { Part, answer_each, merged, share_out }
 import ./rights { Clause, Contract, Day, Id, Kind, Period, Right }
 import ./timeline { Stack, Standing, Window }
 
@@ -93,16 +93,6 @@ pub spec fn are_true(
       }
     }
   }
-}
-
-// The parts have all of these ids, and no others.
-pub spec fn share_out<T>(parts: [Part<T>], ids: [Id]) -> Bool {
-  (every id in ids {
-    any part in parts { part.ids.has(id) }
-  })
-    and every part in parts {
-      every id in part.ids { ids.has(id) }
-    }
 }
 
 // Every language and medium that was asked for has its true windows.

@@ -6,7 +6,7 @@ import bitset { BitSet }
 import ./availability { ByLanguage, ByMedium, Query, Territory }
 import ./names
 import ./parts { Part }
-import ./rights { Clause, Contract, Extent, Id, Period, Right }
+import ./rights { Clause, Contract, Extent, Id, Period, Right, is_in_any }
 import ./timeline { Window }
 
 // A grant and a holdback or another grant that can't both be honored, by their positions among the

@@ -1,6 +1,7 @@
 import random
 import ./rights { Kind }
 import ./samples { clause }
+import ./subtraction
 
 test "which kinds of contract clash, when they share a single day" {
   a: Kind = each(Kind.all)
@@ -125,5 +126,7 @@ test "what isn't owned is split and ordered as it is when every row is subtracte
     owned = List<Clause>.filled_by(rng.below(12), _ => some_clause(edit rng, :owned_exclusively))
     grant = some_clause(edit rng, :exclusive)
     expect unowned_parts(owned, grant) == subtract(owned, grant)
+    expect subtraction.subtract(grant.extent, owned.map(row => row.extent))
+      == subtract(owned, grant)
   }
 }

@@ -2,10 +2,6 @@
 
 part of conflicts
 
-spec fn is_in_any(extents: [Extent], right: Right) -> Bool {
-  any extent in extents { rights.is_in(extent, right) }
-}
-
 spec fn any_covers(rows: [Clause], right: Right) -> Bool {
   any row in rows { rights.covers(row, right) }
 }

@@ -5,6 +5,16 @@ import ./rights { Id }
 // Territories, languages or media for which the answer is the same.
 pub data Part<T> { ids: List<Id>, answer: T } where ids.size > 0
 
+// The parts have all of these ids, and no others.
+pub spec fn share_out<T>(parts: [Part<T>], ids: [Id]) -> Bool {
+  (every id in ids {
+    any part in parts { part.ids.has(id) }
+  })
+    and every part in parts {
+      every id in part.ids { ids.has(id) }
+    }
+}
+
 // Whatever answer an id has in `parts`, it has in `others` too.
 pub spec fn is_within<T: Equal>(parts: [Part<T>], others: [Part<T>]) -> Bool {
   every part in parts {

@@ -53,6 +53,10 @@ pub spec fn is_in(extent: Extent, right: Right) -> Bool {
     and extent.period.first <= right.day <= extent.period.last
 }
 
+pub spec fn is_in_any(extents: [Extent], right: Right) -> Bool {
+  any extent in extents { is_in(extent, right) }
+}
+
 pub spec fn covers(clause: Clause, right: Right) -> Bool { is_in(clause.extent, right) }
 
 pub spec fn is_under(clauses: [Clause], kind: Kind, right: Right) -> Bool {
