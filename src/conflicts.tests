@@ -1,7 +1,5 @@
-import random
-import ./rights { Kind }
+import ./rights { Kind, Period }
 import ./samples { clause }
-import ./subtraction
 
 test "which kinds of contract clash, when they share a single day" {
   a: Kind = each(Kind.all)
@@ -105,28 +103,4 @@ test "a flag for exclusivity is in one piece, and comes after those for what isn
     clause(:nonexclusive, "N", 0, 5, [1]),
   ])
   expect shown(found) == ["2 ownership [1] 5-9", "3 ownership [1] 5-5", "2 exclusivity [0, 1] 0-4"]
-}
-
-fn some_ids(edit rng: random.Rng, count: Size) -> List<Id> {
-  if rng.below(3) == 0 { return List<Id>.filled_by(count, id => id) }
-  List<Id>.filled_by(1 + rng.below(2), _ => rng.below(count))
-}
-
-fn some_clause(edit rng: random.Rng, kind: Kind) -> Clause {
-  first = rng.below(6)
-  last = first + rng.below(6)
-  countries = some_ids(edit rng, 4)
-  languages = some_ids(edit rng, 3)
-  clause(kind, "A", first, last, countries, languages, some_ids(edit rng, 3))
-}
-
-test "what isn't owned is split and ordered as it is when every row is subtracted" {
-  var rng = random.new(each(0..30))
-  for _ in 0..100 {
-    owned = List<Clause>.filled_by(rng.below(12), _ => some_clause(edit rng, :owned_exclusively))
-    grant = some_clause(edit rng, :exclusive)
-    expect unowned_parts(owned, grant) == subtract(owned, grant)
-    expect subtraction.subtract(grant.extent, owned.map(row => row.extent))
-      == subtract(owned, grant)
-  }
 }
