@@ -3,8 +3,8 @@
 part conflicts_proof
 
 import ./names
-import ./rights { Clause, Contract, Extent, Id, Right, is_in_any }
-import ./shortcuts
+import ./ownership { Lack }
+import ./rights { Clause, Contract, Extent, Id, Right }
 
 // A grant and a holdback or another grant that can't both be honored, by their positions among the
 // title's clauses.
@@ -113,9 +113,6 @@ fn is_clash(a: Clause, b: Clause) -> Bool {
   }
 }
 
-// What a grant promises that we don't have. Only a right that's owned can lack exclusivity.
-pub type Lack = ownership | exclusivity
-
 // Rights that were granted without being owned, or granted exclusively without being owned so.
 // `grant` is a position among the title's clauses.
 pub data Overreach { grant: Size, lack: Lack, extent: Extent }
@@ -145,16 +142,10 @@ pub spec fn are_overreaches(found: [Overreach], clauses: [Clause]) -> Bool {
 }
 
 // Those that lack exclusivity come last.
-pub fn overreaches(clauses: [Clause]) -> List<Overreach> {
+fn overreaches(clauses: [Clause]) -> List<Overreach> {
   claim are_overreaches(result, clauses)
 
-  owned = clauses.filter(clause => clause.contract.kind.is_owned())
-  owned_extents = extents_of(owned)
-
-  prove every right: Right {
-    rights.is_owned(owned, right) == rights.is_owned(clauses, right)
-  }
-
+  held = ownership.holdings(clauses)
   var found = List<Overreach>()
   for grant, clause in clauses {
     invariant every at: Size {
@@ -167,45 +158,17 @@ pub fn overreaches(clauses: [Clause]) -> List<Overreach> {
     }
 
     if clause.contract.kind is not :exclusive | :nonexclusive { continue }
-    unowned = shortcuts.subtract(clause.extent, owned_extents)
-    prove every right: Right { is_in_any(unowned, right) == is_beyond(owned, clause, right) }
-    prove every right: Right {
-      is_in_any(unowned, right) == is_overreach(clauses, grant, :ownership, right)
+    is_exclusive = clause.contract.kind is :exclusive
+    shortfalls = ownership.shortfalls(held, clause.extent, is_exclusive)
+    prove every lack: Lack {
+      every right: Right {
+        ownership.is_listed(shortfalls, lack, right) == is_overreach(clauses, grant, lack, right)
+      }
     }
 
-    found.append(unowned.map(extent => Overreach { grant, lack: :ownership, extent }))
-    if clause.contract.kind is :exclusive {
-      parts = parts_lacking_exclusivity(owned, clause, unowned)
-      found.append(parts.map(extent => Overreach { grant, lack: :exclusivity, extent }))
-    }
+    found.append(shortfalls.map(one => Overreach { grant, lack: one.lack, extent: one.extent }))
   }
 
   found.sort_by(overreach => Int(overreach.lack))
   found
-}
-
-fn extents_of(rows: [Clause]) -> List<Extent> {
-  claim every right: Right { is_in_any(result, right) == any_covers(rows, right) }
-
-  rows.map(row => row.extent)
-}
-
-// Returns what's left of the grant without the exclusive rows, and without its `unowned` parts.
-fn parts_lacking_exclusivity(owned: [Clause], grant: Clause, unowned: [Extent]) -> List<Extent> {
-  claim if (every right: Right { is_in_any(unowned, right) == is_beyond(owned, grant, right) }) {
-    every right: Right {
-      is_in_any(result, right)
-        == (rights.covers(grant, right) and rights.lacks_exclusivity(owned, right))
-    }
-  }
-
-  // Most grants meet no such row, and needn't be gone through again.
-  if not owned.any(
-    row => row.contract.kind is :owned_nonexclusively and rights.overlaps(row.extent, grant.extent)
-  ) {
-    return []
-  }
-
-  exclusive = owned.filter(row => row.contract.kind is :owned_exclusively)
-  shortcuts.subtract(grant.extent, extents_of(exclusive) + unowned)
 }

@@ -2,15 +2,6 @@
 
 part of conflicts
 
-spec fn any_covers(rows: [Clause], right: Right) -> Bool {
-  any row in rows { rights.covers(row, right) }
-}
-
-spec fn is_beyond(owned: [Clause], grant: Clause, right: Right) -> Bool {
-  opaque
-  rights.covers(grant, right) and not rights.is_owned(owned, right)
-}
-
 pub proof fn extent_has_a_right(extent: Extent) {
   claim any right: Right { rights.is_in(extent, right) }
 

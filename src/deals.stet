@@ -2,14 +2,12 @@
 
 part deals_proof
 
-import ./conflicts { Lack }
+import ./conflicts
 import ./names
+import ./ownership { Lack }
 import ./rights { Clause, Contract, Extent, Kind, Right }
 
-pub table Sale | kind: Kind {
-  exclusive    | :exclusive
-  nonexclusive | :nonexclusive
-}
+pub type Sale = exclusive | nonexclusive
 
 // Without a name, the buyer is a new one.
 pub data Deal { sale: Sale, buyer: Text? = none, extent: Extent }
@@ -181,32 +179,6 @@ fn lacks(clauses: [Clause], deal: Deal) -> List<Obstacle> {
     }
   }
 
-  owned = clauses.filter(row => row.contract.kind.is_owned())
-  spec others = owned
-  found = conflicts.overreaches(owned + [deal.as_grant()])
-  prove every at: Size {
-    every lack: Lack {
-      every right: Right {
-        conflicts.is_flagged(found, at, lack, right)
-          == (at == others.size and is_reason(clauses, deal, :lack(lack), right))
-      }
-    }
-  } by {
-    overreach_is_a_reason(others, clauses, deal, deal.as_grant(), at, lack, right)
-  }
-
-  prove every overreach in found {
-    every right: Right {
-      if rights.is_in(overreach.extent, right) {
-        conflicts.is_flagged(found, overreach.grant, overreach.lack, right)
-      }
-    }
-  }
-
-  found.map(overreach => Obstacle { reason: :lack(overreach.lack), extent: overreach.extent })
-}
-
-// Only its kind and its rights mean anything, since the deal isn't in a file.
-fn Deal.as_grant(self) -> Clause {
-  Clause { contract: Frozen.of(Contract { kind: @sale.kind, name: "" }), line: 0, extent: @extent }
+  found = ownership.shortfalls(ownership.holdings(clauses), deal.extent, deal.sale is :exclusive)
+  found.map(shortfall => Obstacle { reason: :lack(shortfall.lack), extent: shortfall.extent })
 }

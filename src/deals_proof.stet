@@ -71,21 +71,3 @@ proof fn reasons_cover_the_unsellable(found: [Obstacle], clauses: [Clause], deal
     }
   }
 }
-
-proof fn overreach_is_a_reason(
-  owned: [Clause],
-  clauses: [Clause],
-  deal: Deal,
-  grant: Clause,
-  at: Size,
-  lack: Lack,
-  right: Right,
-) {
-  require every row in owned { row.contract.kind.is_owned() }
-  require rights.is_owned(owned, right) == rights.is_owned(clauses, right)
-  require rights.lacks_exclusivity(owned, right) == rights.lacks_exclusivity(clauses, right)
-  require grant.contract.kind == deal.sale.kind
-  require rights.covers(grant, right) == rights.is_in(deal.extent, right)
-  claim conflicts.is_overreach(owned + [grant], at, lack, right)
-    == (at == owned.size and is_reason(clauses, deal, :lack(lack), right))
-}

@@ -3,10 +3,11 @@
 import bitset { BitSet }
 import printf
 import ./availability { ByLanguage }
-import ./conflicts { Lack }
+import ./conflicts
 import ./counteroffers { Counteroffers }
 import ./deals { Deal, Reason }
 import ./labels
+import ./ownership { Lack }
 import ./request { Request }
 import ./rights { Clause, Extent, Id, Kind }
 import ./scraps { MinDays }
