@@ -23,44 +23,34 @@ pub fn File.refuse(self, line: Size, message: Str) -> Refused {
 
 // Carries on past a row that `visit` rejects, so that the user can mend them all at once.
 pub fn each_row(file: File, text: Str, columns: [Str], visit: fn(csv.Reader) fails Mistake) {
-  emptied = with_blank_headings_emptied(text) catch e {
-    fail file.refuse(e.line, "{e.kind.message()}")
-  }
-
-  visit_rows(file, emptied else text, columns, visit)
-}
-
-fn visit_rows(file: File, text: Str, columns: [Str], visit: fn(csv.Reader) fails Mistake) {
   // A row with a mistake is never just skipped, since the report would then offer what it covers.
   claim if succeeds { visit_row never failed and csv.Reader.next never failed }
 
-  // It reads to the end of the file, and moves on from a row unvisited only if all of it is blank.
-  claim if succeeds { last csv.Reader.next returned false }
+  // It reads to the end of the file, with a reader that has the columns.
+  claim if succeeds {
+    last csv.Reader.next(reader) returned false
+      and every column in columns { reader.names.has(column) }
+  }
+
+  // It moves on from a row unvisited only if all of it is blank. The readers that have no column
+  // names are those that empty the blank headings.
   claim before csv.Reader.next(reader) {
-    (every value in reader.row { value.is_blank() }) or visit_row(row: reader) called
+    reader.names.is_empty()
+      or (every value in reader.row { value.is_blank() })
+      or visit_row(row: reader) called
+  }
+
+  // It reads the text that it was given, apart from any headings that had to be emptied.
+  claim before csv.named_reader(source) {
+    source == text or any with_blank_headings_emptied(given) returned emptied {
+      given == text and emptied == source
+    }
   }
 
   var messages = List<Text>()
   {
-    var row = csv.named_reader(text, ',')
-    check_no_row_is_hidden(row.names, columns.size) catch e {
-      fail file.refuse(row.line, e.message)
-    }
-
-    row.rename_columns(names.key)
-    for column in columns {
-      if not row.names.has(column) {
-        fail file.refuse(row.line, "the column \"{column}\" is missing")
-      }
-    }
-
-    for heading in row.names {
-      if file.has_contracts and find_date(heading) is some(date) {
-        message = "a heading has the date {date}, so a row may have run into the header"
-        fail file.refuse(row.line, message)
-      }
-    }
-
+    emptied = with_blank_headings_emptied(text)
+    var row = read_header(file, emptied else text, columns)
     while row.next() {
       invariant if messages.is_empty() { visit_row never failed }
 
@@ -76,6 +66,45 @@ fn visit_rows(file: File, text: Str, columns: [Str], visit: fn(csv.Reader) fails
   if messages.size > 0 { fail Refused { messages } }
 }
 
+// This is a function because the claims of `each_row` have to name it. They can't name `visit`.
+fn visit_row(row: csv.Reader, columns: [Str], visit: fn(csv.Reader) fails Mistake) {
+  claim if succeeds {
+    check_no_row_is_hidden returned _ and check_cells_have_headings(row) returned _
+  }
+
+  check_no_row_is_hidden(row.row, columns.size)
+  visit(row)
+  check_cells_have_headings(row)
+}
+
+// Checks the header, and returns a reader for the rows below it.
+fn read_header(file: File, text: Str, columns: [Str]) -> csv.Reader {
+  claim if succeeds {
+    every column in columns { result.names.has(column) }
+  }
+
+  var reader = csv.named_reader(text, ',')
+  check_no_row_is_hidden(reader.names, columns.size) catch e {
+    fail file.refuse(reader.line, e.message)
+  }
+
+  reader.rename_columns(names.key)
+  for column in columns {
+    if not reader.names.has(column) {
+      fail file.refuse(reader.line, "the column \"{column}\" is missing")
+    }
+  }
+
+  for heading in reader.names {
+    if file.has_contracts and find_date(heading) is some(date) {
+      message = "a heading has the date {date}, so a row may have run into the header"
+      fail file.refuse(reader.line, message)
+    }
+  }
+
+  reader
+}
+
 // The reader lets only an empty heading be repeated, and not one of spaces. Returns none if the
 // text will do as it is.
 fn with_blank_headings_emptied(text: Str) -> Text? {
@@ -89,12 +118,6 @@ fn with_blank_headings_emptied(text: Str) -> Text? {
   csv.with_changes(text, csv.Writer.for_programs(','), changes) catch csv.MissingRow(_) {
     panic("the header was just read")
   }
-}
-
-fn visit_row(row: csv.Reader, columns: [Str], visit: fn(csv.Reader) fails Mistake) {
-  check_no_row_is_hidden(row.row, columns.size)
-  visit(row)
-  check_cells_have_headings(row)
 }
 
 pub fn cell(row: csv.Reader, column: Str) -> Text {
