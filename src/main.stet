@@ -16,13 +16,7 @@ const exit_no_report: u8 = 2
 
 // A missing file is an error, since without its contracts the report would offer too much.
 fn read_sources(path: Path) -> catalog.Sources {
-  files: [Path] = [
-    "{path}/names.csv",
-    "{path}/groups.csv",
-    "{path}/owned.csv",
-    "{path}/grants.csv",
-    "{path}/holdbacks.csv",
-  ]
+  files = sheet.File.all.map(file => file.path_in(path))
   [names, groups, owned, grants, holdbacks] =
     take folder.read_together(path, files) else panic("each file has a text")
   catalog.Sources { names, groups, owned, grants, holdbacks }

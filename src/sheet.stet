@@ -4,18 +4,34 @@ import csv
 import unicode
 import ./names { Mistake }
 
-pub table File | file_name: Str  | has_contracts: Bool {
-  names        | "names.csv"     | false
-  groups       | "groups.csv"    | false
-  owned        | "owned.csv"     | true
-  grants       | "grants.csv"    | true
-  holdbacks    | "holdbacks.csv" | true
+pub table File | has_contracts: Bool {
+  names        | false
+  groups       | false
+  owned        | true
+  grants       | true
+  holdbacks    | true
 }
+
+// The names are written here and not in the table, since a path treats an interpolated name as
+// untrusted. A file couldn't then be a link that comes back into the folder from above.
+pub fn File.path_in(self, folder: Path) -> Path {
+  match self {
+    :names => "{folder}/names.csv"
+    :groups => "{folder}/groups.csv"
+    :owned => "{folder}/owned.csv"
+    :grants => "{folder}/grants.csv"
+    :holdbacks => "{folder}/holdbacks.csv"
+  }
+}
+
+const file_names = File.all.map(file => "{file.path_in(".").name() else panic("it has a name")}")
+
+pub fn File.file_name(self) -> Str { file_names[Int(self)] }
 
 // Each message begins with its file and line.
 pub data Refused { messages: List<Text> }
 
-pub fn File.place(self, line: Size) -> Text { "{@file_name}:{line}" }
+pub fn File.place(self, line: Size) -> Text { "{@file_name()}:{line}" }
 
 pub fn File.refuse(self, line: Size, message: Str) -> Refused {
   Refused { messages: ["{@place(line)}: {message}"] }
