@@ -37,7 +37,7 @@ pub fn parse(sources: Sources) -> Catalog {
 
   sheet.each_row(:owned, sources.owned, clause_columns, row => catalog.add(row, owned_kind(row)))
   sheet.each_row(:grants, sources.grants, clause_columns + ["buyer", "type"], row => {
-    catalog.add(row, grant_kind(cell(row, "type")), required(row, "buyer"))
+    catalog.add(row, grant_kind(row), required(row, "buyer"))
   })
 
   sheet.each_row(:holdbacks, sources.holdbacks, clause_columns, row => catalog.add(row, :holdback))
@@ -108,6 +108,7 @@ fn Catalog.add(edit self, row: csv.Reader, kind: Kind, buyer: Str = "") {
   @clauses_by_title[title].push(Clause {
     contract: Frozen.of(Contract { kind, name: required(row, "contract"), buyer }),
     line: row.line,
+    // allow(slow-guard): The test that a set isn't empty stops at its first member.
     extent: Extent {
       countries: selection(row, "territories", @known.countries),
       languages: selection(row, "languages", @known.languages),
@@ -138,11 +139,18 @@ fn owned_kind(row: csv.Reader) -> Kind {
     return :owned_exclusively
   }
 
-  if grant_kind(cell(row, "type")) is :exclusive {
-    :owned_exclusively
-  } else {
-    :owned_nonexclusively
-  }
+  if is_exclusive(row) { :owned_exclusively } else { :owned_nonexclusively }
+}
+
+fn grant_kind(row: csv.Reader) -> Kind {
+  if is_exclusive(row) { :exclusive } else { :nonexclusive }
+}
+
+fn is_exclusive(row: csv.Reader) -> Bool {
+  word = cell(row, "type")
+  exclusivity = parse_type(word)
+    else fail Mistake { message: "the type \"{word}\" isn't exclusive or nonexclusive" }
+  exclusivity is :exclusive
 }
 
 // A row with no type is exclusive, so a misspelled heading could offer what we don't have.
@@ -158,12 +166,10 @@ fn check_no_type_is_ignored(row: csv.Reader) {
   }
 }
 
-fn grant_kind(word: Str) -> Kind {
-  parse_type(word)
-    else fail Mistake { message: "the type \"{word}\" isn't exclusive or nonexclusive" }
-}
+// What the type column says, in owned.csv or grants.csv.
+type Exclusivity = exclusive | nonexclusive
 
-fn parse_type(word: Str) -> Kind? {
+fn parse_type(word: Str) -> Exclusivity? {
   match names.key(word) {
     "exclusive" => :exclusive
     "nonexclusive" | "non-exclusive" => :nonexclusive

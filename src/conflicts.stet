@@ -4,7 +4,7 @@ part conflicts_proof
 
 import ./names
 import ./ownership { Lack }
-import ./rights { Clause, Contract, Extent, Id, Right }
+import ./rights { Clause, Contract, Extent, Right }
 
 // A grant and a holdback or another grant that can't both be honored, by their positions among the
 // title's clauses.

@@ -8,31 +8,6 @@ spec fn avoids(run: Period, obstacles: [Obstacle]) -> Bool {
   }
 }
 
-// An extent has a right for each of its countries on each of its days.
-proof fn has_a_right_at(extent: Extent, country: Id, day: Day) {
-  require extent.countries.has(country) and extent.period.has(day)
-  claim any right: Right {
-    rights.is_in(extent, right) and right.country == country and right.day == day
-  }
-
-  prove every language: Id {
-    every medium: Id {
-      if rights.is_in(extent, Right { country, language, medium, day }) {
-        any right: Right {
-          rights.is_in(extent, right) and right.country == country and right.day == day
-        }
-      }
-    }
-  }
-}
-
-proof fn has_a_right_on(extent: Extent, day: Day) {
-  require extent.period.has(day)
-  claim any right: Right { rights.is_in(extent, right) and right.day == day }
-
-  if extent.countries.first_from(0) is some(country) { has_a_right_at(extent, country, day) }
-}
-
 proof fn obstacles_rule_out_countries(obstacles: [Obstacle], clauses: [Clause], deal: Deal) {
   require deals.cover_the_unsellable(obstacles, clauses, deal)
   claim every id: Id {
@@ -45,7 +20,7 @@ proof fn obstacles_rule_out_countries(obstacles: [Obstacle], clauses: [Clause], 
       if obstacle.extent.countries.has(id) { not sells_in(clauses, deal, id) }
     }
   } by {
-    has_a_right_at(obstacle.extent, id, obstacle.extent.period.first)
+    rights.has_a_right_at(obstacle.extent, id, obstacle.extent.period.first)
   }
 }
 
@@ -71,6 +46,6 @@ proof fn obstacles_rule_out_days(
       }
     }
   } by {
-    has_a_right_on(obstacle.extent, max(run.first, obstacle.extent.period.first))
+    rights.has_a_right_on(obstacle.extent, max(run.first, obstacle.extent.period.first))
   }
 }

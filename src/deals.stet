@@ -90,7 +90,10 @@ pub fn obstacles(clauses: [Clause], deal: Deal) -> List<Obstacle> {
 
   found = rows_in_the_way(clauses, deal) + lacks(clauses, deal)
   proof reasons_cover_the_unsellable(found, clauses, deal)
-  proof if found.first() is some(obstacle) { conflicts.extent_has_a_right(obstacle.extent) }
+  proof if found.first() is some(obstacle) {
+    rights.has_a_right_on(obstacle.extent, obstacle.extent.period.first)
+  }
+
   found
 }
 

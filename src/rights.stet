@@ -14,8 +14,6 @@ pub const last_day: Day = 2_932_896  // 9999-12-31, which is where a perpetual r
 // Both ends are included.
 pub data Period { first: Day, last: Day } where first <= last
 
-pub const all_time = Period { first: first_day, last: last_day }
-
 pub fn Period.has(self, day: Int) -> Bool { @first <= day <= @last }
 
 pub fn Period.is_perpetual(self) -> Bool { @last == last_day }
@@ -133,4 +131,29 @@ pub fn overlap(a: Extent, b: Extent) -> Extent {
 fn intersection(take a: BitSet, b: BitSet) -> BitSet {
   a.retain_all(b)
   a
+}
+
+// An extent has a right for each of its countries on each of its days.
+pub proof fn has_a_right_at(extent: Extent, country: Id, day: Day) {
+  require extent.countries.has(country) and extent.period.has(day)
+  claim any right: Right {
+    is_in(extent, right) and right.country == country and right.day == day
+  }
+
+  prove every language: Id {
+    every medium: Id {
+      if is_in(extent, Right { country, language, medium, day }) {
+        any right: Right {
+          is_in(extent, right) and right.country == country and right.day == day
+        }
+      }
+    }
+  }
+}
+
+pub proof fn has_a_right_on(extent: Extent, day: Day) {
+  require extent.period.has(day)
+  claim any right: Right { is_in(extent, right) and right.day == day }
+
+  if extent.countries.first_from(0) is some(country) { has_a_right_at(extent, country, day) }
 }

@@ -101,9 +101,10 @@ pub proof fn scraps_are_what_cannot_be_sold(
   offered_is_sellable(windows, clauses, countries, language, medium, period)
   (first, last) = run_around(windows, at)
 
-  // The run starts and ends within the period.
+  // The run starts and ends within the period. The prover finds the second step by itself, but it
+  // stays so that a reader sees the argument for both ends.
   are_in_order(windows, period, 0, first)
-  are_in_order(windows, period, last, windows.size - 1)  // The prover could do without this.
+  are_in_order(windows, period, last, windows.size - 1)
 
   // It has the window's days, and each of its days is in one of its windows.
   are_in_order(windows, period, first, at)

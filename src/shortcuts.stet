@@ -87,6 +87,7 @@ fn add_to_pools(edit pools: List<Extent>, extent: Extent, days: Period) {
       and last.period == period
       and are_same(last.languages, extent.languages)
       and are_same(last.media, extent.media) {
+    // allow(slow-guard): The test that a set isn't empty stops at its first member.
     pools[pools.size - 1].countries.add_all(extent.countries)
   } else {
     pools.push(Extent { ..extent, period })

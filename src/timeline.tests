@@ -65,8 +65,8 @@ test "a group is on offer only while each of its countries is" {
 
 test "a right may run from the first date to the last" {
   forever = clause(:owned_exclusively, "O", rights.first_day, rights.last_day)
-  expect windows([forever], [[0]], rights.all_time).map(window => window.period)
-    == [rights.all_time]
+  all_time = forever.extent.period
+  expect windows([forever], [[0]], all_time).map(window => window.period) == [all_time]
 }
 
 test "a right is owned exclusively on just the days that an exclusive row covers" {
