@@ -40,7 +40,7 @@ test "the report has every title, and leaves out what isn't owned" with scenario
 }
 
 test "a missing or empty file stops the report" with scenarios {
-  file = each(sheet.File.all).file_name()
+  file = each(sheet.File.all).file_name
   with_example(() => {
     expect run_command(".") == refusal("./{file}: no such file or folder")
     write_file(file, "")

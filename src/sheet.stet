@@ -4,34 +4,22 @@ import csv
 import unicode
 import ./names { Mistake }
 
-pub table File | has_contracts: Bool {
-  names        | false
-  groups       | false
-  owned        | true
-  grants       | true
-  holdbacks    | true
+// A name is a Literal so that a path trusts it. As a Str, it would rule out a file that's a link
+// which comes back into the folder from above.
+pub table File | file_name: Literal | has_contracts: Bool {
+  names        | "names.csv"        | false
+  groups       | "groups.csv"       | false
+  owned        | "owned.csv"        | true
+  grants       | "grants.csv"       | true
+  holdbacks    | "holdbacks.csv"    | true
 }
-
-// The names are written here and not in the table, since a path treats an interpolated name as
-// untrusted. A file couldn't then be a link that comes back into the folder from above.
-pub fn File.path_in(self, folder: Path) -> Path {
-  match self {
-    :names => "{folder}/names.csv"
-    :groups => "{folder}/groups.csv"
-    :owned => "{folder}/owned.csv"
-    :grants => "{folder}/grants.csv"
-    :holdbacks => "{folder}/holdbacks.csv"
-  }
-}
-
-const file_names = File.all.map(file => "{file.path_in(".").name() else panic("it has a name")}")
-
-pub fn File.file_name(self) -> Str { file_names[Int(self)] }
 
 // Each message begins with its file and line.
 pub data Refused { messages: List<Text> }
 
-pub fn File.place(self, line: Size) -> Text { "{@file_name()}:{line}" }
+pub fn File.path_in(self, folder: Path) -> Path { "{folder}/{@file_name}" }
+
+pub fn File.place(self, line: Size) -> Text { "{@file_name}:{line}" }
 
 pub fn File.refuse(self, line: Size, message: Str) -> Refused {
   Refused { messages: ["{@place(line)}: {message}"] }
