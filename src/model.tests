@@ -107,35 +107,41 @@ fn World.rights(self, places: [Text], languages: Str, media: Str, period: Str) -
   rights
 }
 
+table Kind             | type_cell: Str {
+  owned_exclusively    | "exclusive"
+  owned_nonexclusively | "nonexclusive"
+  exclusive            | "exclusive"
+  nonexclusive         | "nonexclusive"
+  holdback             | "holdback"
+}
+
 type Row {
   title: Text,
-  kind: Text,
+  kind: Kind,
   contract: Text,
   buyer: Text,
   place: Text,  // Its file and line.
-  cells: Text,
+  cells: Text,  // Its line, as it's written to that file.
   rights: Set<Text>,
 }
 
 fn Row.label(self) -> Text {
-  if @kind == "holdback" { "{@contract} (holdback)" } else { "{@contract} ({@kind} to {@buyer})" }
+  if @kind is :holdback {
+    "{@contract} (holdback)"
+  } else {
+    "{@contract} ({@kind.name} to {@buyer})"
+  }
 }
 
 fn Row.citation(self) -> Text { "{@label()} at {@place}" }
 
-fn Row.is_grant(self) -> Bool { @kind.ends_with("exclusive") }
+fn Row.is_grant(self) -> Bool { @kind is :exclusive | :nonexclusive }
 
-fn Row.is_owned(self) -> Bool { @kind.starts_with("owned") }
+fn Row.is_owned(self) -> Bool { @kind is :owned_exclusively | :owned_nonexclusively }
 
-table type_cell(kind: Str) -> Str {
-  "owned exclusively"    => "exclusive"
-  "owned nonexclusively" => "nonexclusive"
-  else                   => kind
-}
-
-fn World.random_row(self, edit rng: random.Rng, kinds: [Text], place: Str) -> Row {
+fn World.random_row(self, edit rng: random.Rng, kinds: [Kind], place: Str) -> Row {
   title = pick(edit rng, titles)
-  kind = pick(edit rng, kinds)
+  kind = kinds[rng.below(kinds.size)]
   contract = pick(edit rng, ["K1", "K2", "K3", "k1"])
   buyer = pick(edit rng, ["Ann", "Bo"])
   places = @countries.random_list(edit rng)
@@ -143,7 +149,7 @@ fn World.random_row(self, edit rng: random.Rng, kinds: [Text], place: Str) -> Ro
   media = @media.random_list(edit rng)
   (first, last) = random_ends(edit rng)
   scope = "{title},{places},{languages},{media},{first},{last}"
-  cells = "{contract},{buyer},{type_cell(kind)},{scope}\n"
+  cells = "{contract},{buyer},{kind.type_cell},{scope}\n"
   rights = @rights(@countries.expand(places), languages, media, "{first} to {last}")
   Row { title, kind, contract, buyer, place, cells, rights }
 }
@@ -152,7 +158,7 @@ fn World.random_rows(
   self,
   edit rng: random.Rng,
   file: Str,
-  kinds: [Text],
+  kinds: [Kind],
   limit: Size,
 ) -> List<Row> {
   List.filled_by(rng.below(limit + 1), at => @random_row(edit rng, kinds, "{file}:{at + 2}"))
@@ -214,7 +220,7 @@ fn World.places(self, asked: Question, view: Str) -> List<Text> {
   @countries.groups.keys().filter(group => @countries.members(group).all(one => countries.has(one)))
 }
 
-fn is_under(rows: [Row], kind: Str, right: Str) -> Bool {
+fn is_under(rows: [Row], kind: Kind, right: Str) -> Bool {
   rows.any(row => row.kind == kind and row.rights.has(right))
 }
 
@@ -227,14 +233,14 @@ fn verdict(rows: [Row], rights: [Text]) -> List<Text>? {
   owned = rights.filter(right => is_owned(rows, right))
   if owned.is_empty() { return none }
   free = owned.count(
-    right => not is_under(rows, "holdback", right) and not is_under(rows, "exclusive", right)
+    right => not is_under(rows, :holdback, right) and not is_under(rows, :exclusive, right)
   )
-  is_ours_alone = owned.all(right => is_under(rows, "owned exclusively", right))
+  is_ours_alone = owned.all(right => is_under(rows, :owned_exclusively, right))
   status = if free == 0 {
     "blocked"
   } else if free < rights.size {
     "in part only"
-  } else if not is_ours_alone or rights.any(right => is_under(rows, "nonexclusive", right)) {
+  } else if not is_ours_alone or rights.any(right => is_under(rows, :nonexclusive, right)) {
     "nonexclusive only"
   } else {
     "available"
@@ -293,14 +299,14 @@ fn World.modeled(self, all_rows: [Row], title: Str, places: [Text], asked: Quest
     for right in grant.rights {
       if not is_owned(rows, right) {
         findings.conflicts.add("{grant.citation()} grants what isn't owned: {right}")
-      } else if grant.kind == "exclusive" and not is_under(rows, "owned exclusively", right) {
+      } else if grant.kind is :exclusive and not is_under(rows, :owned_exclusively, right) {
         findings.conflicts.add("{grant.citation()} grants what isn't owned exclusively: {right}")
       }
 
       for other in rows {
-        is_shut_out = other.kind == "exclusive" and other.buyer != grant.buyer
+        is_shut_out = other.kind is :exclusive and other.buyer != grant.buyer
         is_held_back =
-          other.kind == "holdback" and other.contract.lower_ascii() != grant.contract.lower_ascii()
+          other.kind is :holdback and other.contract.lower_ascii() != grant.contract.lower_ascii()
         if other.rights.has(right) and (is_shut_out or is_held_back) {
           findings.conflicts.add(clash_of(grant.citation(), other.citation(), right))
         }
@@ -310,6 +316,9 @@ fn World.modeled(self, all_rows: [Row], title: Str, places: [Text], asked: Quest
 
   findings
 }
+
+// A window's line begins with its period, which is padded to this width, and then two spaces.
+const period_width = "2028-02-27 to 2028-03-02".size
 
 fn World.read_report(self, report: Str) -> List<Findings> {
   sections = report.split_text("== ").list()
@@ -344,7 +353,7 @@ fn World.read_section(self, section: Str) -> Findings {
         expect is_new
       }
     } else if line is not "" | "No owned rights to show." {
-      (status, rest) = line[26..].cut_text("  ")
+      (status, rest) = line[period_width + "  ".size..].cut_text("  ")
       var said: List<Text> = [status]
       if rest is some(reasons) {
         // Only the last reason's place is laid down.
@@ -353,7 +362,7 @@ fn World.read_section(self, section: Str) -> Findings {
         said += listed[..unordered].sorted() + listed[unordered..]
       }
 
-      for right in @rights(places, scope[0], scope[1], line[..24].trim()) {
+      for right in @rights(places, scope[0], scope[1], line[..period_width].trim()) {
         expect not findings.verdicts.has(right)
         findings.verdicts[right] = said
       }
@@ -373,11 +382,11 @@ fn declared(kind: Str, names: [Text]) -> Text { names.map(name => "{kind},{name}
 // Returns the rows that it wrote. Each world is tried with and without a type column in owned.csv.
 fn World.write_random_files(self, edit rng: random.Rng) -> List<Row> {
   has_types = each(false, true)
-  var owned_kinds: List<Text> = ["owned exclusively"]
-  if has_types { owned_kinds.push("owned nonexclusively") }
+  var owned_kinds: List<Kind> = [:owned_exclusively]
+  if has_types { owned_kinds.push(:owned_nonexclusively) }
   owned = @random_rows(edit rng, "owned.csv", owned_kinds, 15)
-  grants = @random_rows(edit rng, "grants.csv", ["exclusive", "nonexclusive"], 12)
-  holdbacks = @random_rows(edit rng, "holdbacks.csv", ["holdback"], 6)
+  grants = @random_rows(edit rng, "grants.csv", [:exclusive, :nonexclusive], 12)
+  holdbacks = @random_rows(edit rng, "holdbacks.csv", [:holdback], 6)
   names = "kind,name\n"
     + declared("title", titles)
     + declared("country", @countries.names)
@@ -562,14 +571,14 @@ fn World.in_the_way(self, rows: [Row], deal: Deal) -> List<Entry> {
   rights = @rights_of(deal)
   is_exclusive = deal.kind == "exclusive"
   grants = rows.filter(row => {
-    row.is_grant() and not row.is_to(deal.buyer) and (is_exclusive or row.kind == "exclusive")
+    row.is_grant() and not row.is_to(deal.buyer) and (is_exclusive or row.kind is :exclusive)
   })
 
   not_ours_alone = rights.filter(right => {
-    is_exclusive and is_owned(rows, right) and not is_under(rows, "owned exclusively", right)
+    is_exclusive and is_owned(rows, right) and not is_under(rows, :owned_exclusively, right)
   })
 
-  shared_with(rows.filter(row => row.kind == "holdback") + grants, rights)
+  shared_with(rows.filter(row => row.kind is :holdback) + grants, rights)
     + entry_of("not owned", rights.filter(right => not is_owned(rows, right)))
     + entry_of("not owned exclusively", not_ours_alone)
 }
