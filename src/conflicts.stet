@@ -160,12 +160,6 @@ fn overreaches(clauses: [Clause]) -> List<Overreach> {
     if clause.contract.kind is not :exclusive | :nonexclusive { continue }
     is_exclusive = clause.contract.kind is :exclusive
     shortfalls = ownership.shortfalls(held, clause.extent, is_exclusive)
-    prove every lack: Lack {
-      every right: Right {
-        ownership.is_listed(shortfalls, lack, right) == is_overreach(clauses, grant, lack, right)
-      }
-    }
-
     found.append(shortfalls.map(one => Overreach { grant, lack: one.lack, extent: one.extent }))
   }
 

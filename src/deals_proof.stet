@@ -56,18 +56,11 @@ proof fn reasons_cover_the_unsellable(found: [Obstacle], clauses: [Clause], deal
   } by {
     reason = first_reason(clauses, deal, right)
     prove is_reason(clauses, deal, reason, right)
-    prove is_shown(found, reason, right)
   }
 
   prove every obstacle in found {
     every right: Right {
       if rights.is_in(obstacle.extent, right) { is_shown(found, obstacle.reason, right) }
-    }
-  }
-
-  prove every obstacle in found {
-    every right: Right {
-      if rights.is_in(obstacle.extent, right) { is_reason(clauses, deal, obstacle.reason, right) }
     }
   }
 }

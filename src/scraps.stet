@@ -101,9 +101,10 @@ pub proof fn scraps_are_what_cannot_be_sold(
   offered_is_sellable(windows, clauses, countries, language, medium, period)
   (first, last) = run_around(windows, at)
 
-  // The run starts and ends within the period. The prover finds the second step by itself, but it
-  // stays so that a reader sees the argument for both ends.
+  // The run starts within the period.
   are_in_order(windows, period, 0, first)
+
+  // It ends within it too. The prover doesn't need this step, but a reader needs both ends.
   are_in_order(windows, period, last, windows.size - 1)
 
   // It has the window's days, and each of its days is in one of its windows.
@@ -116,11 +117,12 @@ pub proof fn scraps_are_what_cannot_be_sold(
   prove can_be_licensed(run, clauses, countries, language, medium, period, min_days)
     == is_long_enough(run, min_days)
 
-  // No license can go past either of its ends.
+  // No license can start before it.
   prove if first > 0 {
     not is_sellable_on(run.first - 1, clauses, countries, language, medium)
   }
 
+  // Nor can one end after it.
   prove if last < windows.size - 1 {
     not is_sellable_on(run.last + 1, clauses, countries, language, medium)
   }

@@ -161,6 +161,7 @@ proof fn narrowing_is_exact(whole: Extent, taken: [Extent], stack: [Size], right
     at < taken.size and taken[at].period.has(right.day) == is_in(taken[at], right)
   }
 
+  // No extent that has the right was lost in the narrowing.
   prove every at, extent in taken {
     if is_in(extent, right) { narrowed.has(at) }
   }
